@@ -1,0 +1,23 @@
+# Notes
+
+## Open questions
+SPEC.md is a brief, so these were decided without the owner.
+
+- **What are "her constraints"?** Taken to be three: a permitted ending, each advertised saving, and
+  what she keeps of a sale staying within a tolerance of her target for that plan. The tolerance is
+  what absorbs small swings in an exchange rate.
+- **What does a family plan save against?** She says: any plan can be compared with a number of an
+  earlier one, such as 12 × monthly for yearly, or 4 × monthly for family.
+- **What if no prices meet her constraints in a country?** No constraint is bent. The report says
+  what's in the way, and no price list is saved, since it would lack that country.
+- **Is the store's fee taken before or after tax?** It's taken from the price without its tax.
+
+## Rules that must always hold
+1. Every price has one of the endings that I permit.
+2. Every price is written with its currency's own number of decimals.
+3. A saving that I'm told I can display is never larger than the real one.
+4. No country's saving is smaller than the one that I advertise.
+5. What I keep of each price is within my tolerance of my target.
+6. A country's current prices stay unchanged while they meet all of my constraints, and I'm given a
+   reason for each one that changes.
+7. A country is left without prices only if no set of prices meets my constraints.
