@@ -1,0 +1,1 @@
+# src/proceeds.py needs only Python's standard library.
