@@ -1,9 +1,23 @@
 // Values that several modules' tests share.
 import ./endings { Ending }
+import ./ladder { Plan, Plans, Target }
 import ./money { Currency }
+import ./savings { Saving }
 
 pub fn currency(code: Str) -> Currency { Currency.of(code) else panic("not a currency code") }
 
 pub fn endings_in(code: Str, texts: [Str]) -> List<Ending> {
   texts.map(text => Ending.read(text, currency(code)) else panic("not an ending"))
+}
+
+pub fn three_plans(monthly: Target, yearly: Target, family: Target) -> Plans {
+  [
+    Plan { name: "monthly", target: monthly },
+    Plan {
+      name: "yearly",
+      target: yearly,
+      savings: [Saving { percent: 30, times: 12, versus: 0 }],
+    },
+    Plan { name: "family", target: family, savings: [Saving { percent: 50, times: 4, versus: 0 }] },
+  ]
 }

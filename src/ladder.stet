@@ -1,0 +1,91 @@
+// A ladder is one price for each plan. This module decides whether there's a ladder with permitted
+// endings and every advertised saving, given the span of prices that each plan may have.
+import ./endings { Ending, at_or_below, permits }
+import ./money { Price }
+import ./savings { Saving, really_saves }
+
+type Amount = Decimal(4)
+
+// What the developer would like to keep of a sale, in her home currency.
+pub type Target = Amount where it > 0
+
+pub data Plan { name: Text, target: Target, savings: List<Saving> = [] }
+
+// A plan is only compared with earlier ones, so that one pass over the list can price them all.
+pub type Plans = List<Plan>
+  where every at, plan in it {
+    every saving in plan.savings { saving.versus < at }
+  }
+
+pub data Span { low: Price, high: Price }
+
+pub fn Span.only(price: Price) -> Span { Span { low: price, high: price } }
+
+// Whether the price of the plan at this position gives all of that plan's advertised savings.
+pub spec fn gives_savings(plans: [Plan], prices: [Price], at: Int) -> Bool {
+  every saving in plans[at].savings {
+    really_saves(saving.percent, prices[at], saving.times * prices[saving.versus])
+  }
+}
+
+spec fn fits(plans: [Plan], permitted: [Ending], spans: [Span], prices: [Price]) -> Bool {
+  every at, price in prices {
+    permits(permitted, price)
+      and spans[at].low <= price <= spans[at].high
+      and gives_savings(plans, prices, at)
+  }
+}
+
+// Gives each plan in turn the highest price that it can have, which leaves the most room for the
+// savings of later ones. If a plan can have none, it stops there, and no ladder exists.
+pub fn highest(plans: Plans, permitted: [Ending], spans: [Span]) -> List<Price> {
+  require spans.size == plans.size
+
+  claim result.size <= plans.size and fits(plans, permitted, spans, result)
+
+  // No ladder is overlooked.
+  claim every other: List<Price> {
+    if other.size == plans.size and fits(plans, permitted, spans, other) {
+      result.size == plans.size and every at, price in result { other[at] <= price }
+    }
+  }
+
+  var prices = List<Price>()
+  for at, plan in plans {
+    invariant prices.size == at and fits(plans, permitted, spans, prices)
+    invariant every other: List<Price> {
+      if other.size == plans.size and fits(plans, permitted, spans, other) {
+        every done, price in prices { other[done] <= price }
+      }
+    }
+
+    price = at_or_below(permitted, ceiling(plan, prices, spans[at].high)) else break
+    if price < spans[at].low { break }
+    prices.push(price)
+  }
+
+  prices
+}
+
+pub fn exists(plans: Plans, permitted: [Ending], spans: [Span]) -> Bool {
+  require spans.size == plans.size
+
+  highest(plans, permitted, spans).size == plans.size
+}
+
+// Returns the most that a plan can cost, up to `high`, given the prices of the plans before it.
+fn ceiling(plan: Plan, earlier: [Price], high: Price) -> Size {
+  require every saving in plan.savings { saving.versus < earlier.size }
+
+  claim result <= high
+  claim every price: Price {
+    (price <= result)
+      == (price <= high and every saving in plan.savings {
+        really_saves(saving.percent, price, saving.times * earlier[saving.versus])
+      })
+  }
+
+  var most: Size = high
+  for saving in plan.savings { most = min(most, saving.ceiling(earlier[saving.versus])) }
+  most
+}
