@@ -1,7 +1,9 @@
 // Values that several modules' tests share.
+import ./countries { Country }
 import ./endings { Ending }
 import ./ladder { Plan, Plans, Target }
 import ./money { Currency }
+import ./proceeds { Rate, Terms }
 import ./savings { Saving }
 
 pub fn currency(code: Str) -> Currency { Currency.of(code) else panic("not a currency code") }
@@ -20,4 +22,10 @@ pub fn three_plans(monthly: Target, yearly: Target, family: Target) -> Plans {
     },
     Plan { name: "family", target: family, savings: [Saving { percent: 50, times: 4, versus: 0 }] },
   ]
+}
+
+// With no tax or fee, what's kept is just the price at this rate.
+pub fn duty_free(rate: Rate, texts: [Str] = [".49", ".99"]) -> Country {
+  terms = Terms { tax: 0, fee: 0, rate }
+  Country { name: "Freeport", currency: currency("EUR"), endings: endings_in("EUR", texts), terms }
 }

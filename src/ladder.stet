@@ -4,7 +4,7 @@ import ./endings { Ending, at_or_below, permits }
 import ./money { Price }
 import ./savings { Saving, really_saves }
 
-type Amount = Decimal(4)
+pub type Amount = Decimal(4)
 
 // What the developer would like to keep of a sale, in her home currency.
 pub type Target = Amount where it > 0

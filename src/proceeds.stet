@@ -3,7 +3,7 @@ import ./money { Decimals, Percent, Price }
 
 pub type Tax = Percent where it >= 0
 pub type Fee = Percent where 0 <= it < 100
-type TenPlaces = Decimal(10)
+pub type TenPlaces = Decimal(10)
 
 // How much of a local currency one unit of the home currency buys.
 pub type Rate = TenPlaces where it > 0
