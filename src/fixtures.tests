@@ -3,6 +3,7 @@ import ./countries { Country }
 import ./endings { Ending }
 import ./ladder { Plan, Plans, Target }
 import ./money { Currency }
+import ./policy { Policy, Tolerance }
 import ./proceeds { Rate, Terms }
 import ./savings { Saving }
 
@@ -28,4 +29,8 @@ pub fn three_plans(monthly: Target, yearly: Target, family: Target) -> Plans {
 pub fn duty_free(rate: Rate, texts: [Str] = [".49", ".99"]) -> Country {
   terms = Terms { tax: 0, fee: 0, rate }
   Country { name: "Freeport", currency: currency("EUR"), endings: endings_in("EUR", texts), terms }
+}
+
+pub fn within_ten_percent(take plans: Plans) -> Policy {
+  Policy { home: currency("USD"), plans, tolerance: Tolerance { below: 10, above: 10 } }
 }

@@ -1,0 +1,100 @@
+// A slow and obvious search, which tries every combination of prices in small generated cases. All
+// that it shares with the real one is Python's answer for what a price keeps.
+import random
+import ./countries { Country, Quote }
+import ./fixtures { currency, endings_in }
+import ./ladder { Amount, Plan }
+import ./money { Percent, Price }
+import ./policy { Policy, Tolerance }
+import ./proceeds { Proceeds, TenPlaces, Terms }
+import ./savings { Saving }
+
+// The prices are in yen, so that an ending is just the end of a number's text.
+pub data Case { policy: Policy, country: Country, endings: List<Text> }
+
+// No tolerable price in a generated case is this high.
+const price_limit = 450
+
+pub fn generate(seed: u64) -> Case {
+  var rng = random.new(seed)
+  var plans: List<Plan> = [Plan { name: "0", target: Amount.units(2_0000 + rng.below(1_0000)) }]
+  for at in 1..3 {
+    saving = Saving { percent: 10 + rng.below(30), times: 2, versus: rng.below(at) }
+
+    // The target is near the one that just gives the saving, so that the two often conflict.
+    share = 2 * (100 - saving.percent) - 20 + rng.below(40)
+    target = Amount.units(plans[saving.versus].target.units * share / 100)
+    var savings: List<Saving> = [saving]
+    if rng.below(3) == 0 { savings.push(Saving { percent: 45, times: 4, versus: 0 }) }
+    plans.push(Plan { name: "{at}", target, savings })
+  }
+
+  tolerance = Tolerance { below: Percent(rng.below(25)), above: Percent(rng.below(25)) }
+  terms = Terms {
+    tax: Percent(rng.below(25)),
+    fee: Percent(rng.below(30)),
+    rate: TenPlaces(8 + rng.below(8)),
+  }
+
+  endings = List.filled_by(1 + rng.below(4), _ => "{rng.below(10)}")
+  permitted = endings_in("JPY", endings.map(ending => ending[..]))
+  Case {
+    policy: Policy { home: currency("USD"), plans, tolerance },
+    country: Country { name: "Japan", currency: currency("JPY"), endings: permitted, terms },
+    endings,
+  }
+}
+
+fn Case.candidates(self, at: Size) -> List<Quote> {
+  target = @policy.plans[at].target.units
+  var found = List<Quote>()
+  for price in 1..price_limit {
+    if not @endings.any(ending => "{price}".ends_with(ending)) { continue }
+    kept = Proceeds.kept(price, 0, @country.terms)
+    gain = (kept - target) * 1_000_000
+    if -target * @policy.tolerance.below.units <= gain <= target * @policy.tolerance.above.units {
+      found.push(Quote { price, kept })
+    }
+  }
+
+  found
+}
+
+fn Case.has_savings(self, quotes: [Quote]) -> Bool {
+  for at, plan in @policy.plans {
+    for saving in plan.savings {
+      full = quotes[saving.versus].price * saving.times
+      if quotes[at].price * 100 > full * (100 - saving.percent) { return false }
+    }
+  }
+
+  true
+}
+
+// Lower is better: the worst miss in millionths of its target, and then each plan's miss and price.
+fn Case.rank(self, quotes: [Quote]) -> List<Int> {
+  var worst = 0, in_turn = List<Int>()
+  for at, quote in quotes {
+    target = @policy.plans[at].target.units
+    miss = Int(quote.kept - target).abs()
+    worst = max(worst, (miss * 1_000_000).ceil_div(target))
+    in_turn.extend([miss, quote.price])
+  }
+
+  [worst] + in_turn
+}
+
+pub fn Case.best(self) -> List<Price>? {
+  (firsts, seconds, thirds) = (@candidates(0), @candidates(1), @candidates(2))
+  var ladders = List<List<Quote>>()
+  for first in firsts {
+    for second in seconds {
+      for third in thirds {
+        if @has_savings([first, second, third]) { ladders.push([first, second, third]) }
+      }
+    }
+  }
+
+  best = try ladders.min_by(quotes => @rank(quotes))
+  best.map(quote => quote.price)
+}

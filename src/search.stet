@@ -1,0 +1,115 @@
+// Searches a country's candidate prices as a set. It starts with every plan's span of candidates,
+// and narrows the spans in order of what matters most, never so far that no ladder is left.
+import ./countries { Country, Quote, all_prices }
+import ./endings { at_or_below, permits }
+import ./ladder { Plan, Plans, Span, gives_savings }
+import ./money { Percent, Price }
+import ./policy { Band, Policy, Tolerance }
+import ./savings { Saving }
+
+// Why no ladder meets the constraints. `plan` is a position in the list of plans.
+pub data Obstacle { plan: Size, cause: Cause }
+
+pub type Cause =
+  // The band falls between two permitted prices, or beyond them all.
+  | no_candidate(neighbors: List<Quote>)
+  // Even the plan's lowest candidate saves too little against the other plan's highest.
+  | no_saving(saving: Saving, lowest: Price, versus_highest: Price)
+
+// Returns a price for each plan, or fails with an Obstacle.
+pub fn best_ladder(policy: Policy, country: Country) -> List<Price> {
+  claim if succeeds {
+    result.size == policy.plans.size and every at, price in result {
+      permits(country.endings, price) and gives_savings(policy.plans, result, at)
+    }
+  }
+
+  var spans = candidate_spans(policy, country)
+  tighten(policy, country, edit spans)
+  settle(policy.plans, country, edit spans)
+
+  // Each span is now a single price.
+  prices = ladder.highest(policy.plans, country.endings, spans)
+  if prices.size < policy.plans.size { panic("each narrowing leaves a ladder") }
+  prices
+}
+
+// Returns each plan's candidates, or fails if they don't make a ladder.
+fn candidate_spans(policy: Policy, country: Country) -> List<Span> {
+  var spans = List<Span>()
+  for at, plan in policy.plans {
+    band = policy.tolerance.band(plan.target)
+    span = country.candidates(all_prices, band)
+      else fail Obstacle { plan: at, cause: :no_candidate(neighbors(country, band)) }
+    spans.push(span)
+  }
+
+  priced = ladder.highest(policy.plans, country.endings, spans)
+  if policy.plans.get(priced.size) is some(stuck) {
+    fail Obstacle { plan: priced.size, cause: missed_saving(stuck, spans[priced.size].low, priced) }
+  }
+
+  spans
+}
+
+// Returns the permitted prices on either side of a band that holds none.
+fn neighbors(country: Country, band: Band) -> List<Quote> {
+  over = country.first_price(all_prices, price => country.quote(price).kept > band.most)
+  under =
+    at_or_below(country.endings, if over is some(price) { price - 1 } else { all_prices.high })
+  [under, over].filter_map(neighbor => country.quote(try neighbor))
+}
+
+fn missed_saving(plan: Plan, lowest: Price, earlier: [Price]) -> Cause {
+  saving = plan.savings.first_where(saving => saving.ceiling(earlier[saving.versus]) < lowest)
+    else panic("only a saving can rule out a plan's lowest candidate")
+  :no_saving(saving, lowest, earlier[saving.versus])
+}
+
+// Narrows the spans to the smallest tolerance that still leaves a ladder, so that the plan that's
+// furthest from its target is as near as it can be.
+fn tighten(policy: Policy, country: Country, edit spans: List<Span>) {
+  Tolerance { below, above } = policy.tolerance
+  var too_tight = -1, enough = max(below.units, above.units)
+  while too_tight + 1 < enough {
+    middle = Int((i128(too_tight) + enough) / 2)
+    miss = Percent.units(middle)
+    tolerance = Tolerance { below: min(below, miss), above: min(above, miss) }
+    if narrowed(policy.plans, country, spans, tolerance) is some(tighter) {
+      spans = tighter
+      enough = middle
+    } else {
+      too_tight = middle
+    }
+  }
+}
+
+// Returns none if this tolerance leaves no ladder.
+fn narrowed(plans: Plans, country: Country, spans: [Span], tolerance: Tolerance) -> List<Span>? {
+  var tighter = List<Span>()
+  for at, span in spans {
+    tighter.push(try country.candidates(span, tolerance.band(plans[at].target)))
+  }
+
+  if ladder.exists(plans, country.endings, tighter) { tighter } else { none }
+}
+
+// Gives each plan in turn the price that's nearest its target, of those that leave a ladder.
+fn settle(plans: Plans, country: Country, edit spans: List<Span>) {
+  for at, plan in plans {
+    high = ladder.highest(plans, country.endings, spans)[at]
+    low = country.first_price(
+      Span { ..spans[at], high },
+      price => can_have(plans, country, spans, at, price),
+    ) else panic("a plan can have its highest price")
+    nearest = country.nearest(Span { low, high }, plan.target) else panic("both ends are permitted")
+    spans[at] = Span.only(nearest)
+  }
+}
+
+// Whether any ladder in the spans has this price for the plan at this position.
+fn can_have(plans: Plans, country: Country, spans: [Span], at: Size, price: Price) -> Bool {
+  var pinned = copy spans
+  pinned[at] = Span.only(price)
+  spans[at].low <= price <= spans[at].high and ladder.exists(plans, country.endings, pinned)
+}
