@@ -60,6 +60,16 @@ fn Case.candidates(self, at: Size) -> List<Quote> {
   found
 }
 
+// Most are candidates, though not always ones that go together. A few are missing or arbitrary.
+pub fn Case.current_prices(self, seed: u64) -> List<Price?> {
+  var rng = random.new(seed)
+  List.filled_by(3, at => match rng.below(8) {
+    0 => none
+    1 => Price.of(rng.below(100))
+    else => rng.choice(@candidates(at))?.price
+  })
+}
+
 fn Case.has_savings(self, quotes: [Quote]) -> Bool {
   for at, plan in @policy.plans {
     for saving in plan.savings {
@@ -71,20 +81,24 @@ fn Case.has_savings(self, quotes: [Quote]) -> Bool {
   true
 }
 
-// Lower is better: the worst miss in millionths of its target, and then each plan's miss and price.
-fn Case.rank(self, quotes: [Quote]) -> List<Int> {
-  var worst = 0, in_turn = List<Int>()
+// Lower is better: whether each plan changes, the worst new miss in millionths of its target, and
+// then each new price's miss and amount.
+fn Case.rank(self, quotes: [Quote], current: [Price?]) -> List<Int> {
+  var changes = List<Int>(), worst = 0, in_turn = List<Int>()
   for at, quote in quotes {
+    stays = current[at] == quote.price
+    changes.push(if stays { 0 } else { 1 })
+    if stays { continue }
     target = @policy.plans[at].target.units
     miss = Int(quote.kept - target).abs()
     worst = max(worst, (miss * 1_000_000).ceil_div(target))
     in_turn.extend([miss, quote.price])
   }
 
-  [worst] + in_turn
+  changes + [worst] + in_turn
 }
 
-pub fn Case.best(self) -> List<Price>? {
+pub fn Case.best(self, current: [Price?]) -> List<Price>? {
   (firsts, seconds, thirds) = (@candidates(0), @candidates(1), @candidates(2))
   var ladders = List<List<Quote>>()
   for first in firsts {
@@ -95,6 +109,6 @@ pub fn Case.best(self) -> List<Price>? {
     }
   }
 
-  best = try ladders.min_by(quotes => @rank(quotes))
+  best = try ladders.min_by(quotes => @rank(quotes, current))
   best.map(quote => quote.price)
 }

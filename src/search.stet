@@ -16,8 +16,11 @@ pub type Cause =
   // Even the plan's lowest candidate saves too little against the other plan's highest.
   | no_saving(saving: Saving, lowest: Price, versus_highest: Price)
 
-// Returns a price for each plan, or fails with an Obstacle.
-pub fn best_ladder(policy: Policy, country: Country) -> List<Price> {
+// Returns a price for each plan, or fails with an Obstacle. A plan that isn't on sale yet has no
+// current price.
+pub fn best_ladder(policy: Policy, country: Country, current: [Price?]) -> List<Price> {
+  require current.size == policy.plans.size
+
   claim if succeeds {
     result.size == policy.plans.size and every at, price in result {
       permits(country.endings, price) and gives_savings(policy.plans, result, at)
@@ -25,7 +28,8 @@ pub fn best_ladder(policy: Policy, country: Country) -> List<Price> {
   }
 
   var spans = candidate_spans(policy, country)
-  tighten(policy, country, edit spans)
+  held = hold(policy.plans, country, current, edit spans)
+  tighten(policy, country, held, edit spans)
   settle(policy.plans, country, edit spans)
 
   // Each span is now a single price.
@@ -66,16 +70,30 @@ fn missed_saving(plan: Plan, lowest: Price, earlier: [Price]) -> Cause {
   :no_saving(saving, lowest, earlier[saving.versus])
 }
 
+// Keeps each current price in turn if that leaves a ladder, and returns which ones were kept.
+fn hold(plans: Plans, country: Country, current: [Price?], edit spans: List<Span>) -> List<Bool> {
+  var held = List.filled(plans.size, false)
+  for at, listed in current {
+    if listed is some(price) and can_have(plans, country, spans, at, price) {
+      spans[at] = Span.only(price)
+      held[at] = true
+    }
+  }
+
+  held
+}
+
 // Narrows the spans to the smallest tolerance that still leaves a ladder, so that the plan that's
-// furthest from its target is as near as it can be.
-fn tighten(policy: Policy, country: Country, edit spans: List<Span>) {
+// furthest from its target is as near as it can be. Held prices don't count, or one that had
+// drifted far would let the others miss by as much.
+fn tighten(policy: Policy, country: Country, held: [Bool], edit spans: List<Span>) {
   Tolerance { below, above } = policy.tolerance
   var too_tight = -1, enough = max(below.units, above.units)
   while too_tight + 1 < enough {
     middle = Int((i128(too_tight) + enough) / 2)
     miss = Percent.units(middle)
     tolerance = Tolerance { below: min(below, miss), above: min(above, miss) }
-    if narrowed(policy.plans, country, spans, tolerance) is some(tighter) {
+    if narrowed(policy.plans, country, held, spans, tolerance) is some(tighter) {
       spans = tighter
       enough = middle
     } else {
@@ -85,10 +103,17 @@ fn tighten(policy: Policy, country: Country, edit spans: List<Span>) {
 }
 
 // Returns none if this tolerance leaves no ladder.
-fn narrowed(plans: Plans, country: Country, spans: [Span], tolerance: Tolerance) -> List<Span>? {
+fn narrowed(
+  plans: Plans,
+  country: Country,
+  held: [Bool],
+  spans: [Span],
+  tolerance: Tolerance,
+) -> List<Span>? {
   var tighter = List<Span>()
   for at, span in spans {
-    tighter.push(try country.candidates(span, tolerance.band(plans[at].target)))
+    band = tolerance.band(plans[at].target)
+    tighter.push(if held[at] { span } else { try country.candidates(span, band) })
   }
 
   if ladder.exists(plans, country.endings, tighter) { tighter } else { none }

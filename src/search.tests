@@ -1,20 +1,22 @@
 import ./fixtures { duty_free, three_plans, within_ten_percent }
 import ./model
 
+const unlisted: List<Price?> = [none, none, none]
+
 test "each plan gets its nearest price when the savings allow" {
   policy = within_ten_percent(three_plans(5, 40, 9))
-  expect best_ladder(policy, duty_free(1)) == [499, 3999, 899]
+  expect best_ladder(policy, duty_free(1), unlisted) == [499, 3999, 899]
 }
 
 test "plans share the miss when their nearest prices would lose a saving" {
   // Rounded one at a time, these would be 4.99 and 46.99, which saves only 21%.
   policy = within_ten_percent(three_plans(5.2, 47, 9))
-  expect best_ladder(policy, duty_free(1)) == [549, 4599, 899]
+  expect best_ladder(policy, duty_free(1), unlisted) == [549, 4599, 899]
 }
 
 test "a band between two permitted prices is an obstacle" {
   policy = within_ten_percent(three_plans(1.25, 9, 2))
-  expect best_ladder(policy, duty_free(1)) fails Obstacle {
+  expect best_ladder(policy, duty_free(1), unlisted) fails Obstacle {
     plan: 0,
     cause: :no_candidate([Quote { price: 99, .. }, Quote { price: 149, .. }]),
   }
@@ -22,28 +24,45 @@ test "a band between two permitted prices is an obstacle" {
 
 test "a saving that the bands can't give is an obstacle" {
   policy = within_ten_percent(three_plans(5, 55, 9))
-  expect best_ladder(policy, duty_free(1)) fails Obstacle {
+  expect best_ladder(policy, duty_free(1), unlisted) fails Obstacle {
     plan: 1,
     cause: :no_saving(_, 4999, 549),
   }
 }
 
+test "only the price that has to change does" {
+  policy = within_ten_percent(three_plans(5, 40, 9))
+  expect best_ladder(policy, duty_free(1), [549, 2999, 849]) == [549, 3999, 849]
+}
+
+test "of two current prices that conflict, the earlier plan's stays" {
+  policy = within_ten_percent(three_plans(5, 40, 9))
+  expect best_ladder(policy, duty_free(1), [499, 4399, 899]) == [499, 3999, 899]
+}
+
+test "a current price goes if no ladder has it" {
+  policy = within_ten_percent(three_plans(5.2, 47, 9))
+  expect best_ladder(policy, duty_free(1), [499, 4499, 849]) == [549, 4499, 849]
+}
+
 test "billions of candidates are no trouble" {
   policy = within_ten_percent(three_plans(5_000, 40_000, 9_000))
-  expect best_ladder(policy, duty_free(1_000_000)).map(price => price / 100)
+  expect best_ladder(policy, duty_free(1_000_000), unlisted).map(price => price / 100)
     == [5_000_000_000, 40_000_000_000, 9_000_000_000]
 }
 
-test "the search agrees with trying every combination" (seed: u64) {
+test "the search agrees with trying every combination" (seed: u64, prices_seed: u64?) {
   case = model.generate(seed)
-  match case.best() {
-    some(best) => expect best_ladder(case.policy, case.country) == best
-    none => expect best_ladder(case.policy, case.country) fails Obstacle { .. }
+  current = if prices_seed is some(given) { case.current_prices(given) } else { unlisted }
+  match case.best(current) {
+    some(best) => expect best_ladder(case.policy, case.country, current) == best
+    none => expect best_ladder(case.policy, case.country, current) fails Obstacle { .. }
   }
 }
 
 test "the generated cases have both outcomes" {
-  solved =
-    List.filled_by(100, seed => model.generate(u64(seed))).count(case => case.best() is not none)
+  solved = List
+    .filled_by(100, seed => model.generate(u64(seed)))
+    .count(case => case.best(unlisted) is not none)
   expect 30 <= solved <= 90
 }
