@@ -1,0 +1,22 @@
+import ./fixtures { duty_free, three_plans, within_ten_percent }
+
+fn breaches_of(prices: [Price], at: Size) -> List<Breach> {
+  country = duty_free(1, [".99", ".50"])
+  quotes = prices.map(price => country.quote(price))
+  breaches(within_ten_percent(three_plans(5, 40, 9)), country.endings, quotes, at)
+}
+
+test "a price on the edge of its band breaks nothing" {
+  expect breaches_of([each(450, 550), 3699, 899], each(0..3)).is_empty()
+}
+
+test "a price can break several constraints" {
+  expect breaches_of([449, 3699, 850], 0) == [:ending, :keeps_too_little(4_5000)]
+  expect breaches_of([551, 3699, 850], 0) == [:ending, :keeps_too_much(5_5000)]
+}
+
+test "a missed saving belongs to both of its plans, and no other" {
+  expect breaches_of([499, 4199, 899], each(0, 1))
+    is [:saves_too_little(Shortfall { plan: 1, price: 4199, versus_price: 499, .. })]
+  expect breaches_of([499, 4199, 899], 2).is_empty()
+}
