@@ -1,0 +1,53 @@
+import ./fixtures { duty_free, three_plans, within_ten_percent }
+import ./model
+import ./money { Price }
+import ./proceeds { Rate, TenPlaces }
+
+fn decide_from(policy: Policy, country: Country, current: [Price?]) -> List<Rung> {
+  decide(policy, country, current.map(price => price.map(listed => country.quote(listed))))
+}
+
+fn at_rate(rate: Rate, current: [Price?]) -> List<Rung> {
+  decide_from(within_ten_percent(three_plans(5, 40, 9)), duty_free(rate), current)
+}
+
+test "each country claims its own saving, rounded down" {
+  rungs = at_rate(1, [none, none, none])
+  expect rungs.flat_map(rung => rung.claims.map(shown => shown.percent)) == [33, 54]
+  expect rungs.all(rung => rung.status is :added)
+}
+
+test "small swings in the rate change nothing" {
+  rungs = at_rate(TenPlaces(each(91..=110)).div(100, :down), [499, 3999, 899])
+  expect rungs.all(rung => rung.status is :unchanged)
+}
+
+test "a large swing moves prices to their targets, so they don't flap when it eases" {
+  rungs = at_rate(1.12, [499, 3999, 899])
+  expect rungs.map(rung => rung.quote.price) == [549, 4499, 999]
+  expect rungs.all(rung => rung.status is :changed(_, [:keeps_too_little(_)]))
+  expect at_rate(1.1, [549, 4499, 999]).all(rung => rung.status is :unchanged)
+}
+
+test "a price can change for another plan's saving" {
+  rungs = decide_from(within_ten_percent(three_plans(5.2, 47, 9)), duty_free(1), [499, none, 899])
+  expect rungs[0].status is :changed(Quote { price: 499, .. }, [:saves_too_little(_)])
+}
+
+test "every change has a reason, and deciding again changes nothing" (seed: u64, prices_seed: u64) {
+  case = model.generate(seed)
+  current = case.current_prices(prices_seed)
+  best = case.best(current) else return
+  rungs = decide_from(case.policy, case.country, current)
+  expect rungs.map(rung => rung.quote.price) == best
+  for at, rung in rungs {
+    match rung.status {
+      :added => expect current[at] is none
+      :unchanged => expect current[at] == best[at]
+      :changed(from, reasons) => expect current[at] == from.price and not reasons.is_empty()
+    }
+  }
+
+  again = decide_from(case.policy, case.country, best.map(price => some(price)))
+  expect again.all(rung => rung.status is :unchanged)
+}
