@@ -1,0 +1,20 @@
+import ./fixtures { currency }
+
+fn refusal(rows: Str) -> Text? {
+  _ = read("currency,rate\n{rows}", currency("USD")) catch e { return e.message }
+  none
+}
+
+test "the home currency needs no row" {
+  rates = read("currency,rate\nEUR, 0.92\n", currency("USD"))
+  expect rates.size == 2 and rates.get("EUR") == 0.92 and rates.get("USD") == 1
+  expect refusal("USD,1.00") is none
+}
+
+test "mistakes are refused" {
+  expect refusal("EUR,1\nEUR,2") == "EUR has two rates"
+  expect refusal("USD,1.09") == "USD is the home currency, so its rate must be 1"
+  expect refusal(each("EUR,0", "EUR,-1", "EUR,", "EUR,NaN", "EUR,0,92", "EUR,0.12345678901"))
+      is some(message)
+    and message.contains("line 2")
+}
