@@ -1,0 +1,121 @@
+// Reads the setup file, which has the plans, the constraints and the countries.
+import json { Json }
+import scan
+import ./countries { Country }
+import ./endings { Ending }
+import ./input { Invalid }
+import ./ladder { Plan, Plans, Target }
+import ./money { Currency }
+import ./policy { PercentAbove, PercentBelow, Policy, Tolerance }
+import ./proceeds { Fee, Rate, Tax, Terms }
+import ./savings { Saving, Times, WholePercent }
+
+// A price list is matched to the setup by these names, and its cells are trimmed.
+type Name = Text where is_name(it), "must be one line of text, with no space at either end"
+
+fn is_name(text: Str) -> Bool {
+  not text.is_empty() and text.trim() == text and not text.chars.any(c => c.is_unsafe_to_print())
+}
+
+data SetupFile is Json {
+  home_currency: Text,
+  store_fee_percent: Fee,
+  tolerance: ToleranceEntry,
+  plans: List<PlanEntry>,
+  endings: Map<Text, List<Text>>,
+  countries: List<CountryEntry>,
+}
+
+data ToleranceEntry { below_percent: PercentBelow, above_percent: PercentAbove }
+data PlanEntry { name: Name, keep: Target, savings: List<SavingEntry> = [] }
+data SavingEntry { percent: WholePercent, times: Times, versus: Text }
+
+data CountryEntry {
+  name: Name,
+  currency: Text,
+  tax_percent: Tax,
+  tax_in_price: Bool = true,
+  store_fee_percent: Fee?,
+}
+
+pub type Setup { pub readonly policy: Policy, file: SetupFile }
+
+pub fn read(text: Str) -> Setup {
+  file = json.decode_strict<SetupFile>(text) catch e {
+    line = if e.offset is some(at) { "line {scan.position(text, at).line}: " } else { "" }
+    fail Invalid { message: "{line}{e}" }
+  }
+
+  if file.plans.is_empty() { fail Invalid { message: "there are no plans" } }
+  if file.countries.is_empty() { fail Invalid { message: "there are no countries" } }
+  check_distinct(file.plans.map(plan => plan.name[..]))
+  check_distinct(file.countries.map(country => country.name[..]))
+
+  policy = Policy {
+    home: read_currency(file.home_currency),
+    plans: read_plans(file.plans),
+    tolerance: Tolerance {
+      below: file.tolerance.below_percent,
+      above: file.tolerance.above_percent,
+    },
+  }
+
+  Setup { policy, file }
+}
+
+// Gives each country its endings and today's rate.
+pub fn Setup.countries(self, rates: Map<Text, Rate>) -> List<Country> {
+  @file.countries.map(entry => {
+    currency = read_currency(entry.currency)
+    endings = read_endings(@file.endings, currency)
+    rate = rates.get(currency.code)
+      else fail Invalid { message: "{entry.name} uses {currency.code}, which has no exchange rate" }
+    terms = Terms {
+      tax: if entry.tax_in_price { entry.tax_percent } else { 0 },
+      fee: entry.store_fee_percent else @file.store_fee_percent,
+      rate,
+    }
+
+    Country { name: entry.name, currency, endings, terms }
+  })
+}
+
+fn check_distinct(names: [Str]) {
+  var seen = Set<Text>()
+  for name in names {
+    if seen.has(name) { fail Invalid { message: "{name} is listed twice" } }
+    seen.add(name)
+  }
+}
+
+fn read_currency(code: Str) -> Currency {
+  Currency.of(code) else fail Invalid { message: "\"{code}\" isn't a currency code, such as EUR" }
+}
+
+fn read_plans(entries: [PlanEntry]) -> Plans {
+  var plans = List<Plan>()
+  for entry in entries {
+    savings = entry.savings.map(saving => {
+      versus = plans.find_where(plan => plan.name == saving.versus) else fail Invalid {
+        message: "{entry.name} is compared with {saving.versus}, which isn't an earlier plan",
+      }
+
+      Saving { percent: saving.percent, times: saving.times, versus }
+    })
+
+    plans.push(Plan { name: entry.name, target: entry.keep, savings })
+  }
+
+  plans
+}
+
+fn read_endings(by_code: Map<Text, List<Text>>, currency: Currency) -> List<Ending> {
+  texts = by_code.get(currency.code) else []
+  if texts.is_empty() {
+    fail Invalid { message: "{currency.code} has no permitted endings" }
+  }
+
+  texts.map(text => Ending.read(text, currency) else fail Invalid {
+    message: "\"{text}\" can't end a price in {currency.code}, which has {currency.decimals} decimals",
+  })
+}

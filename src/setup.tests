@@ -1,0 +1,57 @@
+import ./fixtures { setup_text }
+import ./rates
+
+fn countries_in(text: Str) -> List<Country> {
+  setup = read(text)
+  setup.countries(rates.read("currency,rate\nJPY,150\n", setup.policy.home))
+}
+
+// Returns the message for the setup with this edit.
+fn refusal(from: Str, to: Str) -> Text {
+  _ = countries_in(setup_text.replace(from, to)) catch e { return e.message }
+  "accepted"
+}
+
+test "plans and the tolerance are read" {
+  policy = read(setup_text).policy
+  expect policy.tolerance == Tolerance { below: 6, above: 10 }
+  expect policy.plans[1]
+    == Plan { name: "yearly", target: 34, savings: [Saving { percent: 30, times: 12, versus: 0 }] }
+}
+
+test "tax that's added at checkout costs nothing, and a country can have its own fee" {
+  expect countries_in(setup_text).map(country => country.terms)
+    == [Terms { tax: 0, fee: 15, rate: 1 }, Terms { tax: 10, fee: 30, rate: 150 }]
+}
+
+test "parts that don't go together are refused" {
+  expect refusal("yearly", "monthly") == "monthly is listed twice"
+  expect refusal("United States", "Japan") == "Japan is listed twice"
+  expect refusal(`"versus": "monthly"`, `"versus": "yearly"`)
+    == "yearly is compared with yearly, which isn't an earlier plan"
+  expect refusal("JPY", "yen") == `"yen" isn't a currency code, such as EUR`
+  expect refusal("JPY", "KRW") == "Japan uses KRW, which has no exchange rate"
+  expect refusal(`"00", "80"`, "") == "JPY has no permitted endings"
+  expect refusal(`"JPY":`, `"KRW":`) == "JPY has no permitted endings"
+  expect refusal(`"80"`, `".99"`) == `".99" can't end a price in JPY, which has 0 decimals`
+}
+
+test "a value that's out of range or misspelled is refused, with its line" {
+  (from, to, line) = each(
+    (": 15", ": 100", 3),
+    (": 6,", ": 100,", 4),
+    ("4.25", "0", 6),
+    (": 12", ": 0", 7),
+    (": 30,", ": 30.5,", 7),
+    (": 8,", ": -8,", 11),
+    ("tax_in_price", "tax_included", 11),
+    ("Japan", "Japan ", 12),
+    ("Japan", `Ja\npan`, 12),
+  )
+  expect refusal(from, to).starts_with("line {line}: ")
+}
+
+test "a damaged setup doesn't cause a panic" (position: u16, damage: Char) {
+  at = Int(position) % setup_text.size
+  _ = countries_in("{setup_text[..at]}{damage}{setup_text[at + 1..]}") catch _ {}
+}
