@@ -11,6 +11,10 @@ pub type Status = added | unchanged | changed(from: Quote, reasons: List<Breach>
 // A plan can be shown as saving `percent`, which is at least the advertised percentage.
 pub data Claim { percent: Int, advertised: Saving }
 
+pub fn Claim.wording(self, policy: Policy) -> Text {
+  "Save {@percent}% compared with {@advertised.times} × {policy.plans[@advertised.versus].name}"
+}
+
 // What's decided for one plan.
 pub data Rung { quote: Quote, claims: List<Claim>, status: Status }
 

@@ -1,0 +1,48 @@
+import ./fixtures { duty_free, three_plans, within_ten_percent }
+import ./ladder { Plans }
+
+fn report_on(plans: Plans, current: [Price?] = [none, none, none]) -> Text {
+  (policy, country) = (within_ten_percent(plans), duty_free(1))
+  section = Section { policy, country }
+  quotes = current.map(price => price.map(listed => country.quote(listed)))
+  rungs = decision.decide(policy, country, quotes) catch e { return section.unpriced(e) }
+  section.priced(rungs)
+}
+
+test "a section has the prices, the claims and the reasons" {
+  expect report_on(three_plans(5, 40, 9), [499, 4500, none]).trim() == """
+    Freeport (EUR)
+      monthly   4.99  keeps   4.9900 USD  unchanged
+      yearly   39.99  keeps  39.9900 USD  was 45.00
+      family    8.99  keeps   8.9900 USD  new
+      Claim for yearly: Save 33% compared with 12 × monthly
+      Claim for family: Save 54% compared with 4 × monthly
+      Why yearly changed: 45.00 doesn't have a permitted ending
+      Why yearly changed: 45.00 keeps 45.0000 USD, over the maximum of 44.0000 USD
+    """
+}
+
+test "the other reasons are explained" {
+  expect report_on(three_plans(5, 40, 9), [449, 3699, 899])
+    .contains("Why monthly changed: 4.49 keeps 4.4900 USD, under the minimum of 4.5000 USD\n")
+  expect report_on(three_plans(5, 40, 9), [499, 4199, 899])
+    .contains("41.99 saves 29% against 12 × monthly at 4.99, short of the advertised 30%\n")
+}
+
+test "a band that holds no price is shown with its neighbors" {
+  expect report_on(three_plans(1.25, 9, 2)).trim() == """
+    Freeport (EUR)
+      NO PRICES: no permitted price for monthly keeps 1.1250 USD to 1.3750 USD
+      0.99 would keep 0.9900 USD
+      1.49 would keep 1.4900 USD
+    """
+}
+
+test "a saving that's out of reach is shown with the best that's possible" {
+  expect report_on(three_plans(5, 55, 9)).trim() == """
+    Freeport (EUR)
+      NO PRICES: within the tolerance, yearly can't save 30%
+      At best, yearly at 49.99 saves 24% against 12 × monthly at 5.49
+    """
+  expect report_on(three_plans(5, 90, 9)).contains("yearly at 81.49 saves nothing against")
+}
