@@ -1,22 +1,26 @@
-// ladders SETUP RATES
+// ladders SETUP RATES [--current FILE]
 import cli
 import io
 import system
-import ./countries { Country, Quote }
+import ./countries { Country }
 import ./decision
 import ./input { Invalid }
 import ./policy { Policy }
+import ./price_list { Current }
 import ./rates
 import ./report { Section, Tally }
 import ./setup
 
 // Chooses local prices for an app's plans.
 data Options {
-  setup: cli.File,  // the plans, constraints and countries, as JSON
-  rates: cli.File,  // the exchange rates, as CSV
+  setup: cli.File,     // the plans, constraints and countries, as JSON
+  rates: cli.File,     // the exchange rates, as CSV
+  current: cli.File?,  // the price list that is on sale now, as CSV
 }
 
-Options is cli.Cli { setup as "SETUP", rates as "RATES" }
+Options is cli.Cli {
+  setup as "SETUP", rates as "RATES", current as "--current FILE"
+}
 
 const exit_unpriced: u8 = 1
 const exit_bad_input: u8 = 2
@@ -33,11 +37,11 @@ fn load<T: Owned>(file: cli.File, parse: fn(Str) -> T fails Invalid) -> T {
 
 data Outcome { report: Text, unpriced: Int }
 
-fn price_all(policy: Policy, countries: [Country]) -> Outcome {
+fn price_all(policy: Policy, countries: [Country], current: Current) -> Outcome {
   var text = "", tally = Tally.new()
   for country in countries {
     section = Section { policy, country }
-    quotes: List<Quote?> = List.filled(policy.plans.size, none)
+    quotes = current.quotes(country, policy.plans)
     rungs = decision.decide(policy, country, quotes) catch obstacle {
       text.add(section.unpriced(obstacle))
       tally.add_unpriced()
@@ -58,7 +62,12 @@ fn run(options: Options) {
     fail bad_input("{options.setup}: {e.message}")
   }
 
-  outcome = price_all(given.policy, countries)
+  current = match options.current {
+    some(file) => load(file, text => Current.read(text, given.policy.plans, countries))
+    none => Current.empty()
+  }
+
+  outcome = price_all(given.policy, countries, current)
   io.write_stdout(outcome.report) catch e {
     fail Failure { exit_code: exit_output_lost, message: "the report is incomplete: {e}" }
   }

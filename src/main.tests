@@ -51,3 +51,38 @@ test "a mistake in a file is reported with the file's name" with scenarios {
       == refused("setup: Japan uses JPY, which has no exchange rate")
   })
 }
+
+fn run_with_current(rows: Str) -> CommandResult {
+  write_file("current", "country,plan,currency,price\n{rows}\n")
+  run_command("setup rates --current current")
+}
+
+test "current prices stay until the rate takes them out of the tolerance" with scenarios {
+  with_tool(() => {
+    rows = "Japan,yearly,JPY,7800\nJapan,monthly,JPY,1080"
+    calm = run_with_current(rows).stdout
+    expect calm.contains("1080  keeps   4.5800 USD  unchanged")
+    expect calm.ends_with("Countries: 1 unchanged, 1 with new prices, 0 with no prices\n")
+
+    write_file("rates", "currency,rate\nJPY,160\n")
+    weaker = run_with_current(rows).stdout
+    expect weaker.contains("1080  keeps   4.2937 USD  unchanged")
+    expect weaker.contains("8580  keeps  34.1250 USD  was 7800")
+  })
+}
+
+test "a current price that doesn't fit the setup is refused" with scenarios {
+  (rows, message) = each(
+    ("Japn,monthly,JPY,980", "monthly in Japn: the setup has no such country"),
+    ("Japan,weekly,JPY,980", "weekly in Japan: the setup has no such plan"),
+    ("Japan,yearly,USD,40", "yearly in Japan: the price is in USD, but the country uses JPY"),
+    (
+      "Japan,yearly,JPY,8.000",
+      `yearly in Japan: "8.000" isn't a price in JPY, which has 0 decimals`,
+    ),
+    ("Japan,yearly,JPY,1\nJapan,yearly,JPY,2", "yearly in Japan: it has two prices"),
+  )
+  with_tool(() => {
+    expect run_with_current(rows) == refused("current: {message}")
+  })
+}
