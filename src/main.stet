@@ -1,4 +1,4 @@
-// ladders SETUP RATES [--current FILE]
+// ladders SETUP RATES [--current FILE] [--out FILE]
 import cli
 import io
 import system
@@ -16,10 +16,11 @@ data Options {
   setup: cli.File,     // the plans, constraints and countries, as JSON
   rates: cli.File,     // the exchange rates, as CSV
   current: cli.File?,  // the price list that is on sale now, as CSV
+  out: cli.File?,      // save the new price list here, which may be over the current one
 }
 
 Options is cli.Cli {
-  setup as "SETUP", rates as "RATES", current as "--current FILE"
+  setup as "SETUP", rates as "RATES", current as "--current FILE", out as "--out FILE"
 }
 
 const exit_unpriced: u8 = 1
@@ -35,10 +36,10 @@ fn load<T: Owned>(file: cli.File, parse: fn(Str) -> T fails Invalid) -> T {
   parse(text) catch e { fail bad_input("{file}: {e.message}") }
 }
 
-data Outcome { report: Text, unpriced: Int }
+data Outcome { report: Text, price_list: Text, unpriced: Int }
 
 fn price_all(policy: Policy, countries: [Country], current: Current) -> Outcome {
-  var text = "", tally = Tally.new()
+  var text = "", tally = Tally.new(), list = price_list.Writer.new()
   for country in countries {
     section = Section { policy, country }
     quotes = current.quotes(country, policy.plans)
@@ -50,12 +51,43 @@ fn price_all(policy: Policy, countries: [Country], current: Current) -> Outcome 
 
     text.add(section.priced(rungs))
     tally.add_priced(rungs)
+    list.add(policy, country, rungs)
   }
 
-  Outcome { report: text + tally.summary(), unpriced: tally.unpriced }
+  Outcome { report: text + tally.summary(), price_list: list.finish(), unpriced: tally.unpriced }
+}
+
+fn refuse_to_overwrite_inputs(options: Options) {
+  out = options.out else return
+  for file in [options.setup, options.rates] {
+    is_same = io.is_same_file(out.path(), file.path()) catch e { fail bad_input("{e.unquoted()}") }
+    if is_same { fail bad_input("--out would overwrite {file}") }
+  }
+}
+
+fn publish(outcome: Outcome, out: cli.File?) {
+  // The current list is never replaced by one that lacks a country, or before the reasons for its
+  // changes, which a second run couldn't give, have been printed.
+  claim if outcome.unpriced > 0 { io.save never called }
+  claim before io.save(_, _, _) { io.write_stdout returned _ }
+
+  io.write_stdout(outcome.report) catch e {
+    fail Failure { exit_code: exit_output_lost, message: "the report is incomplete: {e}" }
+  }
+
+  if outcome.unpriced > 0 {
+    message = "{outcome.unpriced.with_noun("country", "countries")} can't be priced, so there's no price list"
+    fail Failure { exit_code: exit_unpriced, message }
+  }
+
+  file = out else return
+  io.save(file.path(), outcome.price_list) catch e {
+    fail Failure { exit_code: exit_output_lost, message: "can't save {e.unquoted()}" }
+  }
 }
 
 fn run(options: Options) {
+  refuse_to_overwrite_inputs(options)
   given = load(options.setup, text => setup.read(text))
   todays_rates = load(options.rates, text => rates.read(text, given.policy.home))
   countries = given.countries(todays_rates) catch e {
@@ -67,15 +99,7 @@ fn run(options: Options) {
     none => Current.empty()
   }
 
-  outcome = price_all(given.policy, countries, current)
-  io.write_stdout(outcome.report) catch e {
-    fail Failure { exit_code: exit_output_lost, message: "the report is incomplete: {e}" }
-  }
-
-  if outcome.unpriced > 0 {
-    message = "{outcome.unpriced.with_noun("country", "countries")} can't be priced"
-    fail Failure { exit_code: exit_unpriced, message }
-  }
+  publish(price_all(given.policy, countries, current), options.out)
 }
 
 fn main() -> u8 {

@@ -1,5 +1,5 @@
 // These tests run the real main, and the real Python, on a simulated machine.
-import server/scenarios { CommandResult, run_command, write_file }
+import server/scenarios { CommandResult, check_all_or_nothing, read_file, run_command, write_file }
 import ./fixtures { setup_text }
 
 fn with_tool(scene: fn()) {
@@ -36,7 +36,8 @@ test "a country that can't be priced doesn't hide the others" with scenarios {
   with_tool(() => {
     write_file("setup", setup_text.replace(".99", "9.99"))
     ran = run_command("setup rates")
-    expect ran.exit_code == 1 and ran.stderr == "ladders: 1 country can't be priced\n"
+    expect ran.exit_code == 1
+      and ran.stderr == "ladders: 1 country can't be priced, so there's no price list\n"
     expect ran.stdout.contains("(USD)\n  NO PRICES") and ran.stdout.contains("monthly  1000")
   })
 }
@@ -84,5 +85,64 @@ test "a current price that doesn't fit the setup is refused" with scenarios {
   )
   with_tool(() => {
     expect run_with_current(rows) == refused("current: {message}")
+  })
+}
+
+const first_list = """
+  country,plan,currency,price,claims
+  United States,monthly,USD,4.99,
+  United States,yearly,USD,39.99,Save 33% compared with 12 × monthly
+  Japan,monthly,JPY,1000,
+  Japan,yearly,JPY,8000,Save 33% compared with 12 × monthly
+
+  """
+
+const update = "setup rates --current list --out list"
+
+test "the price list is saved, and is stable as the next run's current one" with scenarios {
+  with_tool(() => {
+    expect run_command("setup rates --out list") == CommandResult { stdout: first_report }
+    expect read_file("list") == first_list
+    write_file("rates", "currency,rate\nJPY,156\n")
+    expect run_command(update).exit_code == 0 and read_file("list") == first_list
+  })
+}
+
+test "awkward names survive the round trip" with scenarios {
+  name = each("Korea, Republic of", "=1+1", "'=1", `Côte d'\"Ivoire\"`)
+  with_tool(() => {
+    write_file("setup", setup_text.replace("Japan", name))
+    expect run_command("setup rates --out list").exit_code == 0
+    expect run_command(update).stdout.contains("Countries: 2 unchanged")
+  })
+}
+
+test "the list is left alone if a country can't be priced" with scenarios {
+  with_tool(() => {
+    write_file("list", first_list)
+    write_file("setup", setup_text.replace(".99", "9.99"))
+    expect run_command(update).exit_code == 1 and read_file("list") == first_list
+  })
+}
+
+test "the list can't replace the setup or the rates" with scenarios {
+  name = each("setup", "rates")
+  with_tool(() => {
+    expect run_command("setup rates --out ./{name}") == refused("--out would overwrite {name}")
+  })
+}
+
+test "a list that can't be saved is reported" with scenarios {
+  with_tool(() => {
+    expect run_command("setup rates --out absent/list").exit_code == 3
+  })
+}
+
+test "whatever fails, the list is the old one or the new one" with scenarios {
+  set_time_limit(120s)
+  with_tool(() => {
+    write_file("list", first_list)
+    write_file("rates", "currency,rate\nJPY,190\n")
+    check_all_or_nothing(update)
   })
 }

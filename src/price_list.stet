@@ -1,9 +1,11 @@
 // The price list, which is a CSV file with a row for each plan in each country.
 import csv
 import ./countries { Country, Quote }
+import ./decision { Rung }
 import ./input { Invalid }
 import ./ladder { Plan }
 import ./money { Price }
+import ./policy { Policy }
 
 data Row { country: Text, plan: Text, currency: Text, price: Text }
 Row is csv.Csv
@@ -15,7 +17,7 @@ pub fn Current.empty() -> Current { Current { prices: Map() } }
 
 // A row that matches nothing is refused. If it were skipped, a misspelling would reprice a country.
 pub fn Current.read(text: Str, plans: [Plan], countries: [Country]) -> Current {
-  options = csv.RecordOptions { trim_cells: true }
+  options = csv.RecordOptions { trim_cells: true, unescape_formulas: true }
   rows = csv.decode<Row>(text, ',', options) catch e { fail Invalid { message: "{e}" } }
   currencies = Map.of(countries, country => (country.name, country.currency))
   var prices = Map<(Text, Text), Price>()
@@ -47,3 +49,22 @@ fn Row.invalid(self, problem: Str) -> Invalid {
 pub fn Current.quotes(self, country: Country, plans: [Plan]) -> List<Quote?> {
   plans.map(plan => @prices.get((country.name, plan.name)).map(price => country.quote(price)))
 }
+
+// Builds a price list that can be the next run's current one.
+pub type Writer { rows: csv.Writer }
+
+pub fn Writer.new() -> Writer {
+  var rows = csv.Writer.for_people(',', line_ending: :lf)
+  rows.write_row(["country", "plan", "currency", "price", "claims"])
+  Writer { rows }
+}
+
+pub fn Writer.add(edit self, policy: Policy, country: Country, rungs: [Rung]) {
+  for at, rung in rungs {
+    price = country.currency.write(rung.quote.price)
+    claims = rung.claims.map(shown => shown.wording(policy)).join("; ")
+    @rows.write_row([country.name, policy.plans[at].name, country.currency.code, price, claims])
+  }
+}
+
+pub fn Writer.finish(take self) -> Text { @rows.take_text() }
