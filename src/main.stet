@@ -65,7 +65,7 @@ fn refuse_to_overwrite_inputs(options: Options) {
   }
 }
 
-fn publish(outcome: Outcome, out: cli.File?) {
+fn publish(outcome: Outcome, out: Path?) {
   // The current list is never replaced by one that lacks a country, or before the reasons for its
   // changes, which a second run couldn't give, have been printed.
   claim if outcome.unpriced > 0 { io.save never called }
@@ -80,8 +80,8 @@ fn publish(outcome: Outcome, out: cli.File?) {
     fail Failure { exit_code: exit_unpriced, message }
   }
 
-  file = out else return
-  io.save(file.path(), outcome.price_list) catch e {
+  path = out else return
+  io.save(path, outcome.price_list) catch e {
     fail Failure { exit_code: exit_output_lost, message: "can't save {e.unquoted()}" }
   }
 }
@@ -99,7 +99,7 @@ fn run(options: Options) {
     none => Current.empty()
   }
 
-  publish(price_all(given.policy, countries, current), options.out)
+  publish(price_all(given.policy, countries, current), options.out?.path())
 }
 
 fn main() -> u8 {
