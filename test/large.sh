@@ -1,0 +1,18 @@
+#!/bin/sh
+# Prices as many countries as the world has, with fifteen-digit prices and trillions of candidates.
+set -e
+
+{
+  echo '{"home_currency": "USD", "store_fee_percent": 0, "endings": {"VND": ["0"]},
+    "tolerance": {"below_percent": 99, "above_percent": 1000},
+    "plans": [{"name": "monthly", "keep": 100000},
+      {"name": "yearly", "keep": 900000, "savings": [{"percent": 25, "times": 12, "versus": "monthly"}]}],
+    "countries": ['
+  seq 250 | sed 's/.*/{"name": "Land &", "currency": "VND", "tax_percent": 0}/; $!s/$/,/'
+  echo ']}'
+} > setup.json
+printf 'currency,rate\nVND,900000000\n' > rates.csv
+
+"$PROGRAM" setup.json rates.csv --out prices.csv > report
+test "$(grep -c ',monthly,VND,90000000000000,$' prices.csv)" = 250
+test "$(grep -c ',yearly,VND,810000000000000,Save 25% ' prices.csv)" = 250
