@@ -41,11 +41,7 @@ data CountryEntry {
 pub type Setup { pub readonly policy: Policy, file: SetupFile }
 
 pub fn read(text: Str) -> Setup {
-  file = json.decode_strict<SetupFile>(text) catch e {
-    line = if e.offset is some(at) { "line {scan.position(text, at).line}: " } else { "" }
-    fail Invalid { message: "{line}{e}" }
-  }
-
+  file = json.decode_strict<SetupFile>(text) catch e { fail with_line(e, text) }
   if file.plans.is_empty() { fail Invalid { message: "there are no plans" } }
   if file.countries.is_empty() { fail Invalid { message: "there are no countries" } }
   check_distinct(file.plans.map(plan => plan.name[..]))
@@ -78,6 +74,14 @@ pub fn Setup.countries(self, rates: Map<Text, Rate>) -> List<Country> {
 
     Country { name: entry.name, currency, endings, terms }
   })
+}
+
+// A few of the decoder's messages already have the line in the middle, so it's moved to the front.
+fn with_line(error: json.Error, text: Str) -> Invalid {
+  message = "{error}"
+  offset = error.offset else return Invalid { message }
+  line = "line {scan.position(text, offset).line}: "
+  Invalid { message: line + message.replace(line, "") }
 }
 
 fn check_distinct(names: [Str]) {

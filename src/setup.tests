@@ -49,6 +49,7 @@ test "a value that's out of range or misspelled is refused, with its line" {
     ("Japan", `Ja\npan`, 12),
   )
   expect refusal(from, to).starts_with("line {line}: ")
+    and refusal(from, to).count("line {line}") == 1
 }
 
 test "a damaged setup doesn't cause a panic" (position: u16, damage: Char) {
