@@ -1,7 +1,9 @@
 import ./fixtures { duty_free, three_plans, within_ten_percent }
+import ./ladder { Target }
 import ./model
 import ./money { Price }
-import ./proceeds { Rate, TenPlaces }
+import ./policy { Tolerance }
+import ./proceeds { Rate, TenPlaces, Terms }
 
 fn decide_from(policy: Policy, country: Country, current: [Price?]) -> List<Rung> {
   decide(policy, country, current.map(price => price.map(listed => country.quote(listed))))
@@ -50,4 +52,16 @@ test "every change has a reason, and deciding again changes nothing" (seed: u64,
 
   again = decide_from(case.policy, case.country, best.map(price => some(price)))
   expect again.all(rung => rung.status is :unchanged)
+}
+
+// Extreme fees and rates make long runs of prices that all keep the same amount.
+test "any terms give a decision or an obstacle" (
+  terms: Terms,
+  tolerance: Tolerance,
+  target: Target,
+  current: [Price?; 3],
+) {
+  policy = Policy { ..within_ten_percent(three_plans(target, target, target)), tolerance }
+  rungs = decide_from(policy, Country { ..duty_free(1), terms }, current) catch _ { return }
+  expect rungs.all(rung => rung.claims.all(shown => shown.percent >= shown.advertised.percent))
 }
