@@ -21,3 +21,19 @@ SPEC.md is a brief, so these were decided without the owner.
 6. A country's current prices stay unchanged while they meet all of my constraints, and I'm given a
    reason for each one that changes.
 7. A country is left without prices only if no set of prices meets my constraints.
+
+## Other rules
+- A sale's tax and fee are each rounded half up to the currency's smallest unit. What's kept is
+  rounded down to four decimals of the home currency. The tolerance includes its edges.
+- A claim is the country's own saving, rounded down to a whole percent. An advertised saving is a
+  whole percent from 1 to 99. Other percentages and targets have up to four decimals.
+- Decimals are ISO 4217's, and a code that it doesn't list gets two. Where a store wants whole
+  amounts, as for HUF or IDR, use endings with no point.
+- A price is above zero, and has at most fifteen digits, counting its decimals.
+- An ending's leading zeros match a shorter price, so "080" permits 80 yen as well as 1080.
+- Nothing makes one plan cost more than another, apart from their targets and the tolerance.
+- A current price is refused, and not skipped, if its country or plan isn't in the setup, if it's
+  repeated, if it's in another currency, or if it has too many decimals. Delete its row to start afresh.
+- The home currency needs no rate, and any that it has must be 1. Rates and endings that no country
+  uses have no effect.
+- `--out` replaces its file whole or not at all, and can't name the setup or the rates.

@@ -1,3 +1,90 @@
 # Regional Price Ladders
 Chooses natural-looking local prices for an app's plans. It preserves the savings that you advertise
 between them, and leaves your prices alone through small swings in exchange rates.
+
+## Running it
+Building needs Python 3.11 or later and a C compiler. The program needs the folder main.foreign,
+which is built beside it.
+
+    stet build
+    tmp/main example/setup.json example/rates.csv --out tmp/prices.csv
+
+That prices three plans in thirty currencies, and saves the price list. The example's rates, taxes
+and fees are only illustrations. When the rates move, give it the list that's on sale:
+
+    sed 's/JPY,150/JPY,160/' example/rates.csv > tmp/rates.csv
+    tmp/main example/setup.json tmp/rates.csv --current tmp/prices.csv
+
+It prints each country's prices, the savings that it can display, and the reasons for any changes:
+
+    Japan (JPY)
+      monthly   880  keeps   4.2500 USD  was 800
+      yearly   6600  keeps  31.8750 USD  unchanged
+      family   1480  keeps   7.1437 USD  unchanged
+      Claim for yearly: Save 37% compared with 12 × monthly
+      Claim for family: Save 57% compared with 4 × monthly
+      Why monthly changed: 800 keeps 3.8625 USD, under the minimum of 3.9100 USD
+
+Nothing is saved without `--out`, which may name the current list.
+
+| Exit code | Meaning |
+|-|-|
+| 0 | Every country has prices. |
+| 1 | In some country no prices meet your constraints. The report says why, and nothing is saved. |
+| 2 | An option or a file is wrong. |
+| 3 | The report or the price list couldn't be written. |
+
+## Your files
+**The setup** is JSON. Start from [example/setup.json](example/setup.json).
+
+| Field | Meaning |
+|-|-|
+| `home_currency` | The currency that you're paid in. |
+| `store_fee_percent` | The store's share of a price without its tax. A country can have its own. |
+| `tolerance` | How far what you keep may be from its target: `below_percent` and `above_percent`. A wider tolerance means fewer changes. |
+| `plans` | Each has a `name`, the target that you'd like to `keep` of a sale in your home currency, and any `savings`. |
+| `savings` | `{"percent": 30, "times": 12, "versus": "monthly"}` means at least 30% less than 12 × monthly. `versus` is a plan that's listed earlier. |
+| `endings` | The permitted endings for each currency, such as `".99"` or `"9.99"`. One with no point is a whole amount's, so `"99"` permits 499 yen or 499.00 rupees. |
+| `countries` | Each has a `name`, a `currency` and a `tax_percent`. Add `"tax_in_price": false` where the tax is added at checkout. |
+
+**The rates** are CSV, with the columns `currency` and `rate`. A rate is how much of that currency one
+unit of your home currency buys, with up to ten decimals.
+
+**The price list** is CSV, with the columns `country`, `plan`, `currency`, `price` and `claims`.
+`--current` needs only the first four, and a plan that has no row gets a new price.
+
+## How prices are chosen
+What you keep is the price, less the tax in it, less the store's fee, divided by the rate. Python's
+decimal module calculates it, in src/proceeds.py.
+
+A country's prices *meet your constraints* if each has a permitted ending, each keeps an amount within
+the tolerance, and together they give every saving. Of all the sets of prices that do, it takes the
+one that:
+
+1. keeps your current prices, favoring the plans that you list first;
+2. then has the smallest worst miss, as a percentage of the target, among its new prices;
+3. then is nearest the target for each plan in turn, taking the cheaper price in a tie.
+
+A price that has to change goes back toward its target, and not just inside the tolerance, so that
+the next small swing needn't move it again.
+
+## What's proved, checked and tested
+**Proved** of the code that decides a country's prices, for every input:
+- The percentage in a claim is never larger than the real saving.
+- Current prices that meet your constraints are all kept, going by Python's figures for what they keep.
+
+It's also proved that the function that writes prices gives exactly the currency's number of decimals,
+and that the list is saved only after the report is printed, and never if the count of countries
+without prices is above zero.
+
+**Checked on every run,** by a check that's proved right and that no decision can skip: every price has
+a permitted ending, every saving is at least the one that you advertise, and Python's figure for what
+you keep is within the tolerance. A run also checks that each change has a reason. If a check failed,
+the program would stop before it printed or saved any price.
+
+**Only tested:**
+- Python's arithmetic, against whole numbers and exact fractions.
+- That the search finds the best set of prices, and gives up only if there's none. It's compared with
+  trying every combination.
+- Each currency's number of decimals, reading your files, and writing the report and the list.
+  test/drift.py audits the saved list through a year of drifting rates.
