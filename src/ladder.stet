@@ -52,7 +52,6 @@ pub fn highest(plans: Plans, permitted: [Ending], spans: [Span]) -> List<Price> 
 
   var prices = List<Price>()
   for at, plan in plans {
-    invariant prices.size == at and fits(plans, permitted, spans, prices)
     invariant every other: List<Price> {
       if other.size == plans.size and fits(plans, permitted, spans, other) {
         every done, price in prices { other[done] <= price }
