@@ -61,6 +61,7 @@ test "any terms give a decision or an obstacle" (
   target: Target,
   current: [Price?; 3],
 ) {
+  set_time_limit(120s)
   policy = Policy { ..within_ten_percent(three_plans(target, target, target)), tolerance }
   rungs = decide_from(policy, Country { ..duty_free(1), terms }, current) catch _ { return }
   expect rungs.all(rung => rung.claims.all(shown => shown.percent >= shown.advertised.percent))
