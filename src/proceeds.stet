@@ -1,5 +1,5 @@
 // What the developer keeps of a sale. proceeds.py calculates it with Python's decimal module.
-import ./money { Decimals, Percent, Price }
+import ./money { Decimals, Percent, Price, max_price }
 
 pub type Tax = Percent where it >= 0
 pub type Fee = Percent where 0 <= it < 100
@@ -16,6 +16,35 @@ pub data Terms { tax: Tax, fee: Fee, rate: Rate }
 pub type Kept = i128 where it >= 0
 
 pub port Proceeds {
-  // The search relies on a higher price never keeping less.
+  // Nothing can be proved about Python, so each answer is checked, and a wrong one stops the run.
   kept(price: Price, decimals: Decimals, terms: Terms) readonly -> Kept
+    guarded claim result == right_answer(price, decimals, terms)
+}
+
+const hundred_percent = 100_0000  // in a Percent's units
+
+// The same calculation in whole numbers, which is what a claim means by what a price keeps.
+pub fn right_answer(price: Price, decimals: Decimals, terms: Terms) -> Kept {
+  claim never panics
+
+  without_tax = less_share(price, terms.tax.units, i128(terms.tax.units) + hundred_percent)
+  payout = less_share(without_tax, terms.fee.units, hundred_percent)
+  payout * scale(decimals) / terms.rate.units
+}
+
+// Takes away `part / whole` of an amount, with that share rounded half up.
+fn less_share(amount: Size, part: Int, whole: i128) -> Size {
+  require amount <= max_price, 0 <= part < whole <= i128(Int.max_value()) + hundred_percent
+  claim result <= amount
+
+  Int(amount - (2 * i128(amount) * part + whole) / (2 * whole))
+}
+
+// A Kept has four decimals and a Rate has ten.
+fn scale(decimals: Decimals) -> Int { 10.pow(14 - decimals) }
+
+// The search bisects, so it relies on this.
+pub proof fn higher_never_keeps_less(low: Price, high: Price, decimals: Decimals, terms: Terms) {
+  require low <= high
+  claim right_answer(low, decimals, terms) <= right_answer(high, decimals, terms)
 }

@@ -1,3 +1,5 @@
+import sim
+import tasks
 import ./money { max_price }
 
 test "the tax comes out first, then the fee, and the rest is exchanged" {
@@ -29,4 +31,19 @@ test "Python agrees with whole-number arithmetic" (price: Price, decimals: Decim
 test "a higher price never keeps less" (price: Price, decimals: Decimals, terms: Terms) {
   next = Price.of(price + 1) else return
   expect Proceeds.kept(price, decimals, terms) <= Proceeds.kept(next, decimals, terms)
+}
+
+type OffByOne {}
+
+OffByOne is Proceeds {
+  fn kept(self, price: Price, _decimals: Decimals, _terms: Terms) -> Kept { i128(price) * 100 + 1 }
+}
+
+test "a wrong answer stops the run" with Proceeds = OffByOne {} {
+  sim.allow_panics(1)
+  expect tasks.isolated(() => Proceeds.kept(499, 2, Terms {
+    tax: 0,
+    fee: 0,
+    rate: 1,
+  })) fails tasks.StopReport { .. }
 }
