@@ -1,6 +1,6 @@
 // The developer's constraints on a ladder, and which of them a given ladder breaks.
 import ./countries { Quote }
-import ./endings { Ending, permits }
+import ./endings { Ending, has_ending, permits }
 import ./money { Price }
 import ./policy { Policy, is_tolerable }
 import ./proceeds { Kept }
@@ -17,7 +17,7 @@ pub type Breach =
 
 pub spec fn meets_all(policy: Policy, permitted: [Ending], quotes: [Quote]) -> Bool {
   quotes.size == policy.plans.size and every at, quote in quotes {
-    permits(permitted, quote.price)
+    has_ending(permitted, quote.price)
       and is_tolerable(quote.kept, policy.plans[at].target, policy.tolerance)
       and every saving in policy.plans[at].savings {
         really_saves(saving.percent, quote.price, saving.times * quotes[saving.versus].price)

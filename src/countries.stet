@@ -1,10 +1,10 @@
 // A country's candidate prices. They're found by bisection and never listed, since a short ending
 // in a weak currency can permit billions of them.
-import ./endings { Ending, at_or_below }
+import ./endings { Ending, at_or_below, has_ending, midway }
 import ./ladder { Span, Target }
 import ./money { Currency, Price, max_price }
 import ./policy { Band }
-import ./proceeds { Kept, Proceeds, Terms }
+import ./proceeds { Kept, Proceeds, Terms, amount_kept }
 
 pub data Country { name: Text, currency: Currency, endings: List<Ending>, terms: Terms }
 
@@ -13,31 +13,69 @@ pub data Quote { price: Price, kept: Kept }
 
 pub const all_prices = Span { low: 1, high: max_price }
 
-pub fn Country.quote(self, price: Price) -> Quote { Quote { price, kept: @kept(price) } }
+// What the developer keeps of a price.
+pub spec fn Country.keeps(self, price: Price) -> Int {
+  amount_kept(price, @currency.decimals, @terms)
+}
 
-fn Country.kept(self, price: Price) -> Kept { Proceeds.kept(price, @currency.decimals, @terms) }
+// Whether a price is in the span, and has a permitted ending.
+pub spec fn Country.allows(self, span: Span, price: Price) -> Bool {
+  has_ending(@endings, price) and span.low <= price <= span.high
+}
 
-// Returns the lowest permitted price in the span that passes. All higher ones have to pass too.
-pub fn Country.first_price(self, span: Span, passes: fn(Price) -> Bool) -> Price? {
-  var found: Price? = none
-  var too_low: Size = span.low - 1, limit: Size = span.high
-  while too_low < limit {
-    middle = (too_low + limit + 1) / 2
-    if at_or_below(@endings, middle) is some(price) and price > too_low and passes(price) {
-      found = price
-      limit = price - 1
+pub fn Country.quote(self, price: Price) -> Quote {
+  claim result.price == price and result.kept == @keeps(price)
+
+  Quote { price, kept: @kept(price) }
+}
+
+fn Country.kept(self, price: Price) -> Kept {
+  claim result == @keeps(price)
+
+  Proceeds.kept(price, @currency.decimals, @terms)
+}
+
+// Returns the lowest permitted price in the span that keeps more than this amount.
+pub fn Country.first_over(self, span: Span, amount: i128) -> Price? {
+  claim if result is some(found) { @allows(span, found) and @keeps(found) > amount }
+  claim every price: Price {
+    if @allows(span, price) and @keeps(price) > amount { result is some(found) and found <= price }
+  }
+
+  var first: Price? = none
+  var low: Size = span.low, high: Size = span.high
+  while midway(@endings, low, high) is some(middle) {
+    invariant span.low <= low and high == if first is some(found) { found - 1 } else { span.high }
+    invariant if first is some(found) { @allows(span, found) and @keeps(found) > amount }
+    invariant every price: Price {
+      if @allows(span, price) and price < low { @keeps(price) <= amount }
+    }
+
+    if @kept(middle) > amount {
+      first = middle
+      high = middle - 1
     } else {
-      too_low = middle
+      low = middle + 1
     }
   }
 
-  found
+  first
 }
 
 // Narrows a span to the permitted prices that keep an amount in the band, if there are any.
 pub fn Country.candidates(self, span: Span, band: Band) -> Span? {
-  low = try @first_price(span, price => @kept(price) >= band.least)
-  too_high = @first_price(Span { ..span, low }, price => @kept(price) > band.most)
+  claim if result is some(found) {
+    @allows(span, found.low) and @allows(span, found.high) and found.low <= found.high
+  }
+
+  // It has every candidate, and nothing else.
+  claim every price: Price {
+    (result is some(found) and @allows(found, price))
+      == (@allows(span, price) and band.least <= @keeps(price) <= band.most)
+  }
+
+  low = try @first_over(span, band.least - 1)
+  too_high = @first_over(Span { ..span, low }, band.most)
   high = try at_or_below(@endings, if too_high is some(price) { price - 1 } else { span.high })
   if low <= high { Span { low, high } } else { none }
 }
@@ -45,12 +83,23 @@ pub fn Country.candidates(self, span: Span, band: Band) -> Span? {
 // Returns the permitted price in the span that keeps the nearest amount to the target. Of several
 // that are equally near, it's the cheapest.
 pub fn Country.nearest(self, span: Span, target: Target) -> Price? {
-  over = @first_price(span, price => @kept(price) >= target.units)
+  claim if result is some(found) { @allows(span, found) }
+  claim every price: Price {
+    if @allows(span, price) {
+      result is some(found) and (@miss(found, target), found) <= (@miss(price, target), price)
+    }
+  }
+
+  over = @first_over(span, target.units - 1)
   under = @candidates(span, Band { least: 0, most: target.units - 1 }) else return over
   kept_under = @kept(under.high)
   if over is some(price) and @kept(price) - target.units < target.units - kept_under {
     return price
   }
 
-  @first_price(under, price => @kept(price) >= kept_under)
+  @first_over(under, kept_under - 1)
+}
+
+spec fn Country.miss(self, price: Price, target: Target) -> Int {
+  max(@keeps(price) - target.units, target.units - @keeps(price))
 }

@@ -17,7 +17,13 @@ pub fn Ending.read(text: Str, currency: Currency) -> Ending? {
   Ending { remainder, period }
 }
 
+pub spec fn has_ending(endings: [Ending], price: Int) -> Bool {
+  any ending in endings { price % ending.period == ending.remainder }
+}
+
 pub fn permits(endings: [Ending], price: Price) -> Bool {
+  claim result == has_ending(endings, price)
+
   endings.any(ending => price % ending.period == ending.remainder)
 }
 
@@ -25,9 +31,9 @@ pub fn permits(endings: [Ending], price: Price) -> Bool {
 pub fn at_or_below(endings: [Ending], limit: Size) -> Price? {
   require limit <= max_price
 
-  claim if result is some(found) { permits(endings, found) and found <= limit }
+  claim if result is some(found) { has_ending(endings, found) and found <= limit }
   claim every price: Price {
-    if permits(endings, price) and price <= limit { result is some(found) and price <= found }
+    if has_ending(endings, price) and price <= limit { result is some(found) and price <= found }
   }
 
   endings.filter_map(ending => Price.of(ending.at_or_below(limit))).max()
@@ -37,12 +43,28 @@ pub fn at_or_below(endings: [Ending], limit: Size) -> Price? {
 pub fn above(endings: [Ending], limit: Size) -> Price? {
   require limit <= max_price
 
-  claim if result is some(found) { permits(endings, found) and found > limit }
+  claim if result is some(found) { has_ending(endings, found) and found > limit }
   claim every price: Price {
-    if permits(endings, price) and price > limit { result is some(found) and price >= found }
+    if has_ending(endings, price) and price > limit { result is some(found) and price >= found }
   }
 
   endings.filter_map(ending => Price.of(ending.at_or_below(limit) + ending.period)).min()
+}
+
+// Returns a permitted price that's next to the middle of a range, for a bisection to try.
+pub fn midway(endings: [Ending], low: Size, high: Size) -> Price? {
+  require high <= max_price
+
+  claim if result is some(found) { has_ending(endings, found) and low <= found <= high }
+  claim every price: Price {
+    if has_ending(endings, price) and low <= price <= high { result is not none }
+  }
+
+  if low > high { return none }
+  middle = (low + high) / 2
+  if at_or_below(endings, middle) is some(price) and price >= low { return price }
+  price = try above(endings, middle)
+  if price <= high { price } else { none }
 }
 
 // The answer is negative if the limit is less than the remainder.

@@ -30,3 +30,9 @@ test "nothing is free, or above the largest price" {
   expect at_or_below(hundreds, 99) is none and above(hundreds, 0) == 100
   expect above(hundreds, max_price - 99) is none
 }
+
+test "a bisection tries a price next to the middle, on whichever side has one" {
+  permitted = endings_in("USD", [".99"])
+  expect midway(permitted, 1, 1000) == 499 and midway(permitted, 100, 200) == 199
+  expect midway(permitted, 100, 198) is none and midway(permitted, 200, 199) is none
+}

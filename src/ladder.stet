@@ -1,6 +1,6 @@
 // A ladder is one price for each plan. This module decides whether there's a ladder with permitted
 // endings and every advertised saving, given the span of prices that each plan may have.
-import ./endings { Ending, at_or_below, permits }
+import ./endings { Ending, at_or_below, has_ending }
 import ./money { Price }
 import ./savings { Saving, really_saves }
 
@@ -30,7 +30,7 @@ pub spec fn gives_savings(plans: [Plan], prices: [Price], at: Int) -> Bool {
 
 spec fn fits(plans: [Plan], permitted: [Ending], spans: [Span], prices: [Price]) -> Bool {
   every at, price in prices {
-    permits(permitted, price)
+    has_ending(permitted, price)
       and spans[at].low <= price <= spans[at].high
       and gives_savings(plans, prices, at)
   }

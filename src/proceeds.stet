@@ -23,8 +23,26 @@ pub port Proceeds {
 
 const hundred_percent = 100_0000  // in a Percent's units
 
-// The same calculation in whole numbers, which is what a claim means by what a price keeps.
-pub fn right_answer(price: Price, decimals: Decimals, terms: Terms) -> Kept {
+// What a claim means by the amount that a price keeps.
+pub spec fn amount_kept(price: Price, decimals: Decimals, terms: Terms) -> Int {
+  opaque
+
+  claim result >= 0
+
+  tax = half_up(price * terms.tax.units, terms.tax.units + hundred_percent)
+  fee = half_up((price - tax) * terms.fee.units, hundred_percent)
+  (price - tax - fee) * 10.power(14 - decimals) / terms.rate.units
+}
+
+spec fn half_up(top: Int, bottom: Int) -> Int {
+  require bottom > 0
+
+  (2 * top + bottom) / (2 * bottom)
+}
+
+// Python's calculation, in whole numbers.
+fn right_answer(price: Price, decimals: Decimals, terms: Terms) -> Kept {
+  claim result == amount_kept(price, decimals, terms)
   claim never panics
 
   without_tax = less_share(price, terms.tax.units, i128(terms.tax.units) + hundred_percent)
@@ -46,5 +64,7 @@ fn scale(decimals: Decimals) -> Int { 10.pow(14 - decimals) }
 // The search bisects, so it relies on this.
 pub proof fn higher_never_keeps_less(low: Price, high: Price, decimals: Decimals, terms: Terms) {
   require low <= high
-  claim right_answer(low, decimals, terms) <= right_answer(high, decimals, terms)
+
+  about amount_kept(low, decimals, terms), amount_kept(high, decimals, terms)
+  claim amount_kept(low, decimals, terms) <= amount_kept(high, decimals, terms)
 }

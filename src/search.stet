@@ -1,7 +1,7 @@
 // Searches a country's candidate prices as a set. It starts with every plan's span of candidates,
 // and narrows the spans in order of what matters most, never so far that no ladder is left.
 import ./countries { Country, Quote, all_prices }
-import ./endings { at_or_below, permits }
+import ./endings { at_or_below, has_ending, midway }
 import ./ladder { Plan, Plans, Span, gives_savings }
 import ./money { Percent, Price }
 import ./policy { Band, Policy, Tolerance }
@@ -23,7 +23,7 @@ pub fn best_ladder(policy: Policy, country: Country, current: [Price?]) -> List<
 
   claim if succeeds {
     result.size == policy.plans.size and every at, price in result {
-      permits(country.endings, price) and gives_savings(policy.plans, result, at)
+      has_ending(country.endings, price) and gives_savings(policy.plans, result, at)
     }
   }
 
@@ -58,7 +58,7 @@ fn candidate_spans(policy: Policy, country: Country) -> List<Span> {
 
 // Returns the permitted prices on either side of a band that holds none.
 fn neighbors(country: Country, band: Band) -> List<Quote> {
-  over = country.first_price(all_prices, price => country.quote(price).kept > band.most)
+  over = country.first_over(all_prices, band.most)
   under =
     at_or_below(country.endings, if over is some(price) { price - 1 } else { all_prices.high })
   [under, over].filter_map(neighbor => country.quote(try neighbor))
@@ -123,13 +123,20 @@ fn narrowed(
 fn settle(plans: Plans, country: Country, edit spans: List<Span>) {
   for at, plan in plans {
     high = ladder.highest(plans, country.endings, spans)[at]
-    low = country.first_price(
-      Span { ..spans[at], high },
-      price => can_have(plans, country, spans, at, price),
-    ) else panic("a plan can have its highest price")
+    low = lowest_possible(plans, country, spans, at, high)
     nearest = country.nearest(Span { low, high }, plan.target) else panic("both ends are permitted")
     spans[at] = Span.only(nearest)
   }
+}
+
+// Returns the lowest price that a plan can have in any ladder, given the highest.
+fn lowest_possible(plans: Plans, country: Country, spans: [Span], at: Size, high: Price) -> Price {
+  var lowest = high, floor: Size = spans[at].low
+  while midway(country.endings, floor, lowest - 1) is some(price) {
+    if can_have(plans, country, spans, at, price) { lowest = price } else { floor = price + 1 }
+  }
+
+  lowest
 }
 
 // Whether any ladder in the spans has this price for the plan at this position.
