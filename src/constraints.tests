@@ -1,9 +1,7 @@
 import ./fixtures { duty_free, three_plans, within_ten_percent }
 
 fn breaches_of(prices: [Price], at: Size) -> List<Breach> {
-  country = duty_free(1, [".99", ".50"])
-  quotes = prices.map(price => country.quote(price))
-  breaches(within_ten_percent(three_plans(5, 40, 9)), country.endings, quotes, at)
+  breaches(within_ten_percent(three_plans(5, 40, 9)), duty_free(1, [".99", ".50"]), prices, at)
 }
 
 test "a price on the edge of its band breaks nothing" {

@@ -19,11 +19,16 @@ pub fn Claim.wording(self, policy: Policy) -> Text {
 pub data Rung { quote: Quote, claims: List<Claim>, status: Status }
 
 // Returns a rung for each plan, or fails with a search.Obstacle.
-pub fn decide(policy: Policy, country: Country, current: [Quote?]) -> List<Rung> {
+pub fn decide(policy: Policy, country: Country, current: [Price?]) -> List<Rung> {
   require current.size == policy.plans.size
 
   claim if succeeds {
-    meets_all(policy, country.endings, result.map(rung => rung.quote))
+    meets_all(policy, country, result.map(rung => rung.quote.price))
+  }
+
+  // What she's told that she keeps is what she does keep.
+  claim if succeeds {
+    every rung in result { rung.quote.kept == country.keeps(rung.quote.price) }
   }
 
   // No buyer is promised more than they save.
@@ -40,47 +45,45 @@ pub fn decide(policy: Policy, country: Country, current: [Quote?]) -> List<Rung>
   }
 
   // Current prices stay while they meet every constraint.
-  claim if meets_all(policy, country.endings, current.filter_map(quote => quote)) {
-    succeeds
-      and every at, rung in result { current[at] == rung.quote and rung.status is :unchanged }
+  claim if meets_all(policy, country, current.filter_map(price => price)) {
+    succeeds and every at, rung in result {
+      current[at] == rung.quote.price and rung.status is :unchanged
+    }
   }
 
-  quotes = choose(policy, country, current)
-  List.filled_by(quotes.size, at => Rung {
-    quote: quotes[at],
+  prices = choose(policy, country, current)
+  List.filled_by(prices.size, at => Rung {
+    quote: country.quote(prices[at]),
     claims: policy.plans[at].savings.map(advertised => Claim {
-      percent: advertised.real_percent(quotes[at].price, quotes[advertised.versus].price),
+      percent: advertised.real_percent(prices[at], prices[advertised.versus]),
       advertised,
     }),
-    status: status(policy, country, quotes, at, current[at]),
+    status: status(policy, country, prices, at, current[at]),
   })
 }
 
-fn choose(policy: Policy, country: Country, current: [Quote?]) -> List<Quote> {
-  listed = current.filter_map(quote => quote)
-  if constraints.are_met(policy, country.endings, listed) { return listed }
+fn choose(policy: Policy, country: Country, current: [Price?]) -> List<Price> {
+  listed = current.filter_map(price => price)
+  if constraints.are_met(policy, country, listed) { return listed }
 
-  prices = search.best_ladder(policy, country, current.map(quote => quote?.price))
-  quotes = prices.map(price => country.quote(price))
-
-  // Nothing is proved about Python, whose answers steered the search.
-  if not constraints.are_met(policy, country.endings, quotes) {
+  prices = search.best_ladder(policy, country, current)
+  if not constraints.are_met(policy, country, prices) {
     panic("the search chose prices that break a constraint")
   }
 
-  quotes
+  prices
 }
 
 // The reasons for a change are what the old price would break beside the other plans' new prices.
 // If it had to go anyway, a saving that it would miss against those isn't a reason.
-fn status(policy: Policy, country: Country, chosen: [Quote], at: Size, current: Quote?) -> Status {
+fn status(policy: Policy, country: Country, chosen: [Price], at: Size, current: Price?) -> Status {
   from = current else return :added
-  if from.price == chosen[at].price { return :unchanged }
+  if from == chosen[at] { return :unchanged }
 
   var if_kept = copy chosen
   if_kept[at] = from
-  breaches = constraints.breaches(policy, country.endings, if_kept, at)
+  breaches = constraints.breaches(policy, country, if_kept, at)
   if breaches.is_empty() { panic("the search changed a price that could have stayed") }
   on_its_own = breaches.filter(breach => breach is not :saves_too_little(_))
-  :changed(from, if on_its_own.is_empty() { breaches } else { on_its_own })
+  :changed(country.quote(from), if on_its_own.is_empty() { breaches } else { on_its_own })
 }

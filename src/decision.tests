@@ -1,16 +1,11 @@
 import ./fixtures { duty_free, three_plans, within_ten_percent }
 import ./ladder { Target }
 import ./model
-import ./money { Price }
 import ./policy { Tolerance }
 import ./proceeds { Rate, TenPlaces, Terms }
 
-fn decide_from(policy: Policy, country: Country, current: [Price?]) -> List<Rung> {
-  decide(policy, country, current.map(price => price.map(listed => country.quote(listed))))
-}
-
 fn at_rate(rate: Rate, current: [Price?]) -> List<Rung> {
-  decide_from(within_ten_percent(three_plans(5, 40, 9)), duty_free(rate), current)
+  decide(within_ten_percent(three_plans(5, 40, 9)), duty_free(rate), current)
 }
 
 test "each country claims its own saving, rounded down" {
@@ -32,7 +27,7 @@ test "a large swing moves prices to their targets, so they don't flap when it ea
 }
 
 test "a price can change for another plan's saving" {
-  rungs = decide_from(within_ten_percent(three_plans(5.2, 47, 9)), duty_free(1), [499, none, 899])
+  rungs = decide(within_ten_percent(three_plans(5.2, 47, 9)), duty_free(1), [499, none, 899])
   expect rungs[0].status is :changed(Quote { price: 499, .. }, [:saves_too_little(_)])
 }
 
@@ -40,7 +35,7 @@ test "every change has a reason, and deciding again changes nothing" (seed: u64,
   case = model.generate(seed)
   current = case.current_prices(prices_seed)
   best = case.best(current) else return
-  rungs = decide_from(case.policy, case.country, current)
+  rungs = decide(case.policy, case.country, current)
   expect rungs.map(rung => rung.quote.price) == best
   for at, rung in rungs {
     match rung.status {
@@ -50,7 +45,7 @@ test "every change has a reason, and deciding again changes nothing" (seed: u64,
     }
   }
 
-  again = decide_from(case.policy, case.country, best.map(price => some(price)))
+  again = decide(case.policy, case.country, best.map(price => some(price)))
   expect again.all(rung => rung.status is :unchanged)
 }
 
@@ -63,6 +58,6 @@ test "any terms give a decision or an obstacle" (
 ) {
   set_time_limit(120s)
   policy = Policy { ..within_ten_percent(three_plans(target, target, target)), tolerance }
-  rungs = decide_from(policy, Country { ..duty_free(1), terms }, current) catch _ { return }
+  rungs = decide(policy, Country { ..duty_free(1), terms }, current) catch _ { return }
   expect rungs.all(rung => rung.claims.all(shown => shown.percent >= shown.advertised.percent))
 }

@@ -42,8 +42,8 @@ fn price_all(policy: Policy, countries: [Country], current: Current) -> Outcome 
   var text = "", tally = Tally.new(), list = price_list.Writer.new()
   for country in countries {
     section = Section { policy, country }
-    quotes = current.quotes(country, policy.plans)
-    rungs = decision.decide(policy, country, quotes) catch obstacle {
+    listed = current.prices_in(country, policy.plans)
+    rungs = decision.decide(policy, country, listed) catch obstacle {
       text.add(section.unpriced(obstacle))
       tally.add_unpriced()
       continue

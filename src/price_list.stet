@@ -1,6 +1,6 @@
 // The price list, which is a CSV file with a row for each plan in each country.
 import csv
-import ./countries { Country, Quote }
+import ./countries { Country }
 import ./decision { Rung }
 import ./input { Invalid }
 import ./ladder { Plan }
@@ -45,9 +45,9 @@ fn Row.invalid(self, problem: Str) -> Invalid {
   Invalid { message: "{@plan} in {@country}: {problem}" }
 }
 
-// Returns each plan's current price in a country, if it has one, and what that keeps today.
-pub fn Current.quotes(self, country: Country, plans: [Plan]) -> List<Quote?> {
-  plans.map(plan => @prices.get((country.name, plan.name)).map(price => country.quote(price)))
+// Returns each plan's current price in a country, if it has one.
+pub fn Current.prices_in(self, country: Country, plans: [Plan]) -> List<Price?> {
+  plans.map(plan => @prices.get((country.name, plan.name)))
 }
 
 // Builds a price list that can be the next run's current one.

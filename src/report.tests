@@ -4,8 +4,7 @@ import ./ladder { Plans }
 fn report_on(plans: Plans, current: [Price?] = [none, none, none]) -> Text {
   (policy, country) = (within_ten_percent(plans), duty_free(1))
   section = Section { policy, country }
-  quotes = current.map(price => price.map(listed => country.quote(listed)))
-  rungs = decision.decide(policy, country, quotes) catch e { return section.unpriced(e) }
+  rungs = decision.decide(policy, country, current) catch e { return section.unpriced(e) }
   section.priced(rungs)
 }
 
