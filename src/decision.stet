@@ -26,6 +26,11 @@ pub fn decide(policy: Policy, country: Country, current: [Price?]) -> List<Rung>
     meets_all(policy, country, result.map(rung => rung.quote.price))
   }
 
+  // It only gives up if no prices meet the constraints.
+  claim if fails {
+    every prices: List<Price> { not meets_all(policy, country, prices) }
+  }
+
   // What she's told that she keeps is what she does keep.
   claim if succeeds {
     every rung in result { rung.quote.kept == country.keeps(rung.quote.price) }

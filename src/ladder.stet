@@ -36,6 +36,10 @@ spec fn fits(plans: [Plan], permitted: [Ending], spans: [Span], prices: [Price])
   }
 }
 
+pub spec fn is_ladder(plans: [Plan], permitted: [Ending], spans: [Span], prices: [Price]) -> Bool {
+  prices.size == plans.size and fits(plans, permitted, spans, prices)
+}
+
 // Gives each plan in turn the highest price that it can have, which leaves the most room for the
 // savings of later ones. If a plan can have none, it stops there, and no ladder exists.
 pub fn highest(plans: Plans, permitted: [Ending], spans: [Span]) -> List<Price> {
@@ -45,7 +49,7 @@ pub fn highest(plans: Plans, permitted: [Ending], spans: [Span]) -> List<Price> 
 
   // No ladder is overlooked.
   claim every other: List<Price> {
-    if other.size == plans.size and fits(plans, permitted, spans, other) {
+    if is_ladder(plans, permitted, spans, other) {
       result.size == plans.size and every at, price in result { other[at] <= price }
     }
   }
@@ -53,7 +57,7 @@ pub fn highest(plans: Plans, permitted: [Ending], spans: [Span]) -> List<Price> 
   var prices = List<Price>()
   for at, plan in plans {
     invariant every other: List<Price> {
-      if other.size == plans.size and fits(plans, permitted, spans, other) {
+      if is_ladder(plans, permitted, spans, other) {
         every done, price in prices { other[done] <= price }
       }
     }

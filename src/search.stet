@@ -1,10 +1,11 @@
 // Searches a country's candidate prices as a set. It starts with every plan's span of candidates,
 // and narrows the spans in order of what matters most, never so far that no ladder is left.
+import ./constraints { meets_all }
 import ./countries { Country, Quote, all_prices }
 import ./endings { at_or_below, has_ending, midway }
-import ./ladder { Plan, Plans, Span, gives_savings }
+import ./ladder { Plan, Plans, Span, gives_savings, is_ladder }
 import ./money { Percent, Price }
-import ./policy { Band, Policy, Tolerance }
+import ./policy { Band, Policy, Tolerance, is_tolerable }
 import ./savings { Saving }
 
 // Why no ladder meets the constraints. `plan` is a position in the list of plans.
@@ -27,6 +28,10 @@ pub fn best_ladder(policy: Policy, country: Country, current: [Price?]) -> List<
     }
   }
 
+  claim if fails {
+    every prices: List<Price> { not meets_all(policy, country, prices) }
+  }
+
   var spans = candidate_spans(policy, country)
   held = hold(policy.plans, country, current, edit spans)
   tighten(policy, country, held, edit spans)
@@ -38,14 +43,39 @@ pub fn best_ladder(policy: Policy, country: Country, current: [Price?]) -> List<
   prices
 }
 
+// Whether each span has just the permitted prices that are within its plan's tolerance.
+spec fn are_candidates(policy: Policy, country: Country, spans: [Span]) -> Bool {
+  spans.size <= policy.plans.size and every at, span in spans {
+    every price: Price {
+      country.allows(span, price)
+        == (has_ending(country.endings, price)
+          and is_tolerable(country.keeps(price), policy.plans[at].target, policy.tolerance))
+    }
+  }
+}
+
 // Returns each plan's candidates, or fails if they don't make a ladder.
 fn candidate_spans(policy: Policy, country: Country) -> List<Span> {
+  claim if succeeds {
+    are_candidates(policy, country, result) and result.size == policy.plans.size
+  }
+
+  claim if fails {
+    every prices: List<Price> { not meets_all(policy, country, prices) }
+  }
+
   var spans = List<Span>()
   for at, plan in policy.plans {
+    invariant spans.size == at and are_candidates(policy, country, spans)
+
     band = policy.tolerance.band(plan.target)
     span = country.candidates(all_prices, band)
       else fail Obstacle { plan: at, cause: :no_candidate(neighbors(country, band)) }
     spans.push(span)
+  }
+
+  prove every prices: List<Price> {
+    meets_all(policy, country, prices) == is_ladder(policy.plans, country.endings, spans, prices)
   }
 
   priced = ladder.highest(policy.plans, country.endings, spans)
