@@ -23,8 +23,12 @@ pub fn Span.only(price: Price) -> Span { Span { low: price, high: price } }
 
 // Whether the price of the plan at this position gives all of that plan's advertised savings.
 pub spec fn gives_savings(plans: [Plan], prices: [Price], at: Int) -> Bool {
-  every saving in plans[at].savings {
-    really_saves(saving.percent, prices[at], saving.times * prices[saving.versus])
+  saves_against(plans[at], prices, prices[at])
+}
+
+pub spec fn saves_against(plan: Plan, others: [Price], price: Price) -> Bool {
+  every saving in plan.savings {
+    really_saves(saving.percent, price, saving.times * others[saving.versus])
   }
 }
 
@@ -40,6 +44,11 @@ pub spec fn is_ladder(plans: [Plan], permitted: [Ending], spans: [Span], prices:
   prices.size == plans.size and fits(plans, permitted, spans, prices)
 }
 
+pub spec fn has_ladder(plans: [Plan], permitted: [Ending], spans: [Span]) -> Bool {
+  spans.size == plans.size
+    and any prices: List<Price> { is_ladder(plans, permitted, spans, prices) }
+}
+
 // Gives each plan in turn the highest price that it can have, which leaves the most room for the
 // savings of later ones. If a plan can have none, it stops there, and no ladder exists.
 pub fn highest(plans: Plans, permitted: [Ending], spans: [Span]) -> List<Price> {
@@ -51,6 +60,13 @@ pub fn highest(plans: Plans, permitted: [Ending], spans: [Span]) -> List<Price> 
   claim every other: List<Price> {
     if is_ladder(plans, permitted, spans, other) {
       result.size == plans.size and every at, price in result { other[at] <= price }
+    }
+  }
+
+  // If it stops, none of that plan's prices gives its savings against the earlier ones.
+  claim every price: Price {
+    if spans.get(result.size) is some(span) and span.low <= price <= span.high {
+      not (has_ending(permitted, price) and saves_against(plans[result.size], result, price))
     }
   }
 
@@ -73,7 +89,33 @@ pub fn highest(plans: Plans, permitted: [Ending], spans: [Span]) -> List<Price> 
 pub fn exists(plans: Plans, permitted: [Ending], spans: [Span]) -> Bool {
   require spans.size == plans.size
 
+  claim result == has_ladder(plans, permitted, spans)
+
   highest(plans, permitted, spans).size == plans.size
+}
+
+// If a plan can have some price, it can have any permitted one from there up to its highest.
+pub proof fn can_raise(
+  plans: Plans,
+  permitted: [Ending],
+  spans: [Span],
+  lower: List<Price>,
+  upper: List<Price>,
+  at: Size,
+  price: Price,
+) {
+  require spans.size == plans.size, at < plans.size
+  require is_ladder(plans, permitted, spans, lower), is_ladder(plans, permitted, spans, upper)
+  require every each, low in lower { low <= upper[each] }
+  require has_ending(permitted, price), lower[at] <= price <= upper[at]
+
+  claim has_ladder(plans, permitted, spans.with_item_at(at, Span.only(price)))
+
+  // The earlier plans leave it the most room, and it leaves the later ones more than they had.
+  raised = upper[..at] + [price] + lower[at + 1..]
+  prove every each in 0..plans.size { lower[each] <= raised[each] }
+  prove every each in 0..plans.size { gives_savings(plans, raised, each) }
+  prove is_ladder(plans, permitted, spans.with_item_at(at, Span.only(price)), raised)
 }
 
 // Returns the most that a plan can cost, up to `high`, given the prices of the plans before it.
@@ -82,10 +124,7 @@ fn ceiling(plan: Plan, earlier: [Price], high: Price) -> Size {
 
   claim result <= high
   claim every price: Price {
-    (price <= result)
-      == (price <= high and every saving in plan.savings {
-        really_saves(saving.percent, price, saving.times * earlier[saving.versus])
-      })
+    (price <= result) == (price <= high and saves_against(plan, earlier, price))
   }
 
   var most: Size = high

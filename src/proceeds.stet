@@ -21,6 +21,15 @@ pub port Proceeds {
     guarded claim result == right_answer(price, decimals, terms)
 }
 
+// Stands in for a Python that never fails, in proofs.
+pub data RightAnswers {}
+
+pub RightAnswers is Proceeds {
+  fn kept(self, price: Price, decimals: Decimals, terms: Terms) -> Kept {
+    right_answer(price, decimals, terms)
+  }
+}
+
 const hundred_percent = 100_0000  // in a Percent's units
 
 // What a claim means by the amount that a price keeps.

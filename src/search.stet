@@ -3,9 +3,10 @@
 import ./constraints { meets_all }
 import ./countries { Country, Quote, all_prices }
 import ./endings { at_or_below, has_ending, midway }
-import ./ladder { Plan, Plans, Span, gives_savings, is_ladder }
+import ./ladder { Plan, Plans, Span, has_ladder, is_ladder, saves_against }
 import ./money { Percent, Price }
 import ./policy { Band, Policy, Tolerance, is_tolerable }
+import ./proceeds { Proceeds, RightAnswers }
 import ./savings { Saving }
 
 // Why no ladder meets the constraints. `plan` is a position in the list of plans.
@@ -22,12 +23,7 @@ pub type Cause =
 pub fn best_ladder(policy: Policy, country: Country, current: [Price?]) -> List<Price> {
   require current.size == policy.plans.size
 
-  claim if succeeds {
-    result.size == policy.plans.size and every at, price in result {
-      has_ending(country.endings, price) and gives_savings(policy.plans, result, at)
-    }
-  }
-
+  claim if succeeds { meets_all(policy, country, result) }
   claim if fails {
     every prices: List<Price> { not meets_all(policy, country, prices) }
   }
@@ -41,6 +37,17 @@ pub fn best_ladder(policy: Policy, country: Country, current: [Price?]) -> List<
   prices = ladder.highest(policy.plans, country.endings, spans)
   if prices.size < policy.plans.size { panic("each narrowing leaves a ladder") }
   prices
+}
+
+// Nothing calls this. Its claims show that only a wrong answer from Python, or none, can keep the
+// search from ending with a ladder or an Obstacle.
+pub fn search_always_ends(policy: Policy, country: Country, current: [Price?]) -> List<Price> {
+  require current.size == policy.plans.size
+
+  claim never panics
+  claim terminates
+
+  with Proceeds = RightAnswers {} { best_ladder(policy, country, current) }
 }
 
 // Whether each span has just the permitted prices that are within its plan's tolerance.
@@ -57,7 +64,9 @@ spec fn are_candidates(policy: Policy, country: Country, spans: [Span]) -> Bool 
 // Returns each plan's candidates, or fails if they don't make a ladder.
 fn candidate_spans(policy: Policy, country: Country) -> List<Span> {
   claim if succeeds {
-    are_candidates(policy, country, result) and result.size == policy.plans.size
+    has_ladder(policy.plans, country.endings, result) and every prices: List<Price> {
+      is_ladder(policy.plans, country.endings, result, prices) == meets_all(policy, country, prices)
+    }
   }
 
   claim if fails {
@@ -67,6 +76,7 @@ fn candidate_spans(policy: Policy, country: Country) -> List<Span> {
   var spans = List<Span>()
   for at, plan in policy.plans {
     invariant spans.size == at and are_candidates(policy, country, spans)
+    invariant every span in spans { country.allows(span, span.low) }
 
     band = policy.tolerance.band(plan.target)
     span = country.candidates(all_prices, band)
@@ -95,15 +105,31 @@ fn neighbors(country: Country, band: Band) -> List<Quote> {
 }
 
 fn missed_saving(plan: Plan, lowest: Price, earlier: [Price]) -> Cause {
+  proved require every saving in plan.savings { saving.versus < earlier.size }
+  proved require not saves_against(plan, earlier, lowest)
+
   saving = plan.savings.first_where(saving => saving.ceiling(earlier[saving.versus]) < lowest)
     else panic("only a saving can rule out a plan's lowest candidate")
   :no_saving(saving, lowest, earlier[saving.versus])
 }
 
+// Whether each span is inside the one that it was, and they still leave a ladder.
+spec fn narrows(plans: [Plan], country: Country, was: [Span], spans: [Span]) -> Bool {
+  spans.size == was.size
+    and has_ladder(plans, country.endings, spans)
+    and every at, span in spans { was[at].low <= span.low and span.high <= was[at].high }
+}
+
 // Keeps each current price in turn if that leaves a ladder, and returns which ones were kept.
 fn hold(plans: Plans, country: Country, current: [Price?], edit spans: List<Span>) -> List<Bool> {
+  proved require current.size == plans.size, has_ladder(plans, country.endings, spans)
+
+  claim result.size == plans.size and narrows(plans, country, old spans, spans)
+
   var held = List.filled(plans.size, false)
   for at, listed in current {
+    invariant held.size == plans.size and narrows(plans, country, old spans, spans)
+
     if listed is some(price) and can_have(plans, country, spans, at, price) {
       spans[at] = Span.only(price)
       held[at] = true
@@ -117,9 +143,15 @@ fn hold(plans: Plans, country: Country, current: [Price?], edit spans: List<Span
 // furthest from its target is as near as it can be. Held prices don't count, or one that had
 // drifted far would let the others miss by as much.
 fn tighten(policy: Policy, country: Country, held: [Bool], edit spans: List<Span>) {
+  proved require held.size == policy.plans.size, has_ladder(policy.plans, country.endings, spans)
+
+  claim narrows(policy.plans, country, old spans, spans)
+
   Tolerance { below, above } = policy.tolerance
   var too_tight = -1, enough = max(below.units, above.units)
   while too_tight + 1 < enough {
+    invariant narrows(policy.plans, country, old spans, spans)
+
     middle = Int((i128(too_tight) + enough) / 2)
     miss = Percent.units(middle)
     tolerance = Tolerance { below: min(below, miss), above: min(above, miss) }
@@ -140,6 +172,10 @@ fn narrowed(
   spans: [Span],
   tolerance: Tolerance,
 ) -> List<Span>? {
+  proved require held.size == plans.size, spans.size == plans.size
+
+  claim if result is some(tighter) { narrows(plans, country, spans, tighter) }
+
   var tighter = List<Span>()
   for at, span in spans {
     band = tolerance.band(plans[at].target)
@@ -151,18 +187,41 @@ fn narrowed(
 
 // Gives each plan in turn the price that's nearest its target, of those that leave a ladder.
 fn settle(plans: Plans, country: Country, edit spans: List<Span>) {
+  proved require has_ladder(plans, country.endings, spans)
+
+  claim narrows(plans, country, old spans, spans)
+
   for at, plan in plans {
-    high = ladder.highest(plans, country.endings, spans)[at]
+    invariant narrows(plans, country, old spans, spans)
+
+    highest = ladder.highest(plans, country.endings, spans)
+    high = highest[at]
+    prove is_ladder(plans, country.endings, spans.with_item_at(at, Span.only(high)), highest)
     low = lowest_possible(plans, country, spans, at, high)
     nearest = country.nearest(Span { low, high }, plan.target) else panic("both ends are permitted")
+    prove every lower: List<Price> {
+      if is_ladder(plans, country.endings, spans.with_item_at(at, Span.only(low)), lower) {
+        is_possible(plans, country, spans, at, nearest)
+      }
+    } by {
+      prove is_ladder(plans, country.endings, spans, lower)
+      ladder.can_raise(plans, country.endings, spans, lower, highest, at, nearest)
+    }
+
     spans[at] = Span.only(nearest)
   }
 }
 
 // Returns the lowest price that a plan can have in any ladder, given the highest.
 fn lowest_possible(plans: Plans, country: Country, spans: [Span], at: Size, high: Price) -> Price {
+  proved require is_possible(plans, country, spans, at, high)
+
+  claim result <= high and is_possible(plans, country, spans, at, result)
+
   var lowest = high, floor: Size = spans[at].low
   while midway(country.endings, floor, lowest - 1) is some(price) {
+    decreases lowest - floor
+
     if can_have(plans, country, spans, at, price) { lowest = price } else { floor = price + 1 }
   }
 
@@ -170,7 +229,23 @@ fn lowest_possible(plans: Plans, country: Country, spans: [Span], at: Size, high
 }
 
 // Whether any ladder in the spans has this price for the plan at this position.
+spec fn is_possible(
+  plans: [Plan],
+  country: Country,
+  spans: [Span],
+  at: Size,
+  price: Price,
+) -> Bool {
+  at < spans.size
+    and spans[at].low <= price <= spans[at].high
+    and has_ladder(plans, country.endings, spans.with_item_at(at, Span.only(price)))
+}
+
 fn can_have(plans: Plans, country: Country, spans: [Span], at: Size, price: Price) -> Bool {
+  proved require at < spans.size, spans.size == plans.size
+
+  claim result == is_possible(plans, country, spans, at, price)
+
   var pinned = copy spans
   pinned[at] = Span.only(price)
   spans[at].low <= price <= spans[at].high and ladder.exists(plans, country.endings, pinned)
