@@ -1,6 +1,7 @@
 // Decides one country's prices, the savings that it can display, and the reasons for any change.
 import ./constraints { Breach, meets_all }
 import ./countries { Country, Quote }
+import ./ladder { Plan }
 import ./money { Price }
 import ./policy { Policy }
 import ./savings { Saving, really_saves }
@@ -18,13 +19,26 @@ pub fn Claim.wording(self, policy: Policy) -> Text {
 // What's decided for one plan.
 pub data Rung { quote: Quote, claims: List<Claim>, status: Status }
 
+pub spec fn prices_of(rungs: [Rung]) -> [Price] { rungs.map(rung => rung.quote.price) }
+
+// Whether a plan shows each of its own savings and no other, as the largest whole percentage that's
+// true, and as no less than she advertises.
+spec fn shows_savings(plan: Plan, prices: [Price], price: Price, claims: [Claim]) -> Bool {
+  claims.size == plan.savings.size and every index, saving in plan.savings {
+    Claim { percent, advertised } = claims[index]
+    full = saving.times * prices[saving.versus]
+    advertised == saving
+      and percent >= saving.percent
+      and really_saves(percent, price, full)
+      and not really_saves(percent + 1, price, full)
+  }
+}
+
 // Returns a rung for each plan, or fails with a search.Obstacle.
 pub fn decide(policy: Policy, country: Country, current: [Price?]) -> List<Rung> {
   require current.size == policy.plans.size
 
-  claim if succeeds {
-    meets_all(policy, country, result.map(rung => rung.quote.price))
-  }
+  claim if succeeds { meets_all(policy, country, prices_of(result)) }
 
   // It only gives up if no prices meet the constraints.
   claim if fails {
@@ -49,6 +63,12 @@ pub fn decide(policy: Policy, country: Country, current: [Price?]) -> List<Rung>
     }
   }
 
+  claim if succeeds {
+    every at, rung in result {
+      shows_savings(policy.plans[at], prices_of(result), rung.quote.price, rung.claims)
+    }
+  }
+
   // Current prices stay while they meet every constraint.
   claim if meets_all(policy, country, current.filter_map(price => price)) {
     succeeds and every at, rung in result {
@@ -57,7 +77,7 @@ pub fn decide(policy: Policy, country: Country, current: [Price?]) -> List<Rung>
   }
 
   prices = choose(policy, country, current)
-  List.filled_by(prices.size, at => Rung {
+  rungs = List.filled_by(prices.size, at => Rung {
     quote: country.quote(prices[at]),
     claims: policy.plans[at].savings.map(advertised => Claim {
       percent: advertised.real_percent(prices[at], prices[advertised.versus]),
@@ -65,6 +85,9 @@ pub fn decide(policy: Policy, country: Country, current: [Price?]) -> List<Rung>
     }),
     status: status(policy, country, prices, at, current[at]),
   })
+
+  prove prices_of(rungs) == prices
+  rungs
 }
 
 fn choose(policy: Policy, country: Country, current: [Price?]) -> List<Price> {

@@ -14,6 +14,15 @@ test "each country claims its own saving, rounded down" {
   expect rungs.all(rung => rung.status is :added)
 }
 
+test "a plan with two savings shows each against its own plan" {
+  both = [Saving { percent: 30, times: 12, versus: 2 }, Saving { percent: 50, times: 4, versus: 1 }]
+  plans = three_plans(5, 40, 9) + [Plan { name: "family yearly", target: 70, savings: both }]
+  policy = within_ten_percent(plans)
+  rungs = decide(policy, duty_free(1), [none, none, none, none])
+  expect rungs[3].claims.map(shown => shown.wording(policy))
+    == ["Save 35% compared with 12 × family", "Save 56% compared with 4 × yearly"]
+}
+
 test "small swings in the rate change nothing" {
   rungs = at_rate(TenPlaces(each(91..=110)).div(100, :down), [499, 3999, 899])
   expect rungs.all(rung => rung.status is :unchanged)
