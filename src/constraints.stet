@@ -5,7 +5,7 @@ import ./ladder { gives_savings }
 import ./money { Price }
 import ./policy { Policy, is_tolerable }
 import ./proceeds { Kept }
-import ./savings { Saving }
+import ./savings { Saving, really_saves }
 
 // A plan, by its position, whose price doesn't give an advertised saving.
 pub data Shortfall { plan: Size, saving: Saving, price: Price, versus_price: Price }
@@ -27,6 +27,32 @@ spec fn plan_meets_all(policy: Policy, country: Country, prices: [Price], at: In
     and gives_savings(policy.plans, prices, at)
 }
 
+// Whether the price at this position really has a part in this breach, and its figures are right.
+pub spec fn Breach.is_true(
+  self,
+  policy: Policy,
+  country: Country,
+  prices: [Price],
+  at: Int,
+) -> Bool {
+  (kept, target) = (country.keeps(prices[at]), policy.plans[at].target)
+  match self {
+    :ending => not has_ending(country.endings, prices[at])
+    :keeps_too_little(least) => kept < least
+      and is_tolerable(least, target, policy.tolerance)
+      and not is_tolerable(least - 1, target, policy.tolerance)
+    :keeps_too_much(most) => kept > most
+      and is_tolerable(most, target, policy.tolerance)
+      and not is_tolerable(most + 1, target, policy.tolerance)
+    :saves_too_little(Shortfall { plan, saving, price, versus_price }) => (at == plan
+        or at == saving.versus)
+      and prices.get(plan) == price
+      and prices.get(saving.versus) == versus_price
+      and policy.plans[plan].savings.has(saving)
+      and not really_saves(saving.percent, price, saving.times * versus_price)
+  }
+}
+
 pub fn are_met(policy: Policy, country: Country, prices: [Price]) -> Bool {
   claim result == meets_all(policy, country, prices)
 
@@ -43,13 +69,32 @@ pub fn are_met(policy: Policy, country: Country, prices: [Price]) -> Bool {
 pub fn breaches(policy: Policy, country: Country, prices: [Price], at: Size) -> List<Breach> {
   require at < prices.size, prices.size == policy.plans.size
 
-  var found = own_breaches(policy, country, prices, at)
-  for later in at + 1..prices.size {
-    for breach in own_breaches(policy, country, prices, later) {
-      if breach is :saves_too_little(short) and short.saving.versus == at { found.push(breach) }
+  claim every breach in result { breach.is_true(policy, country, prices, at) }
+
+  // None is missed: if this price is all that's wrong with the ladder, there's one to say so.
+  claim every other: Price {
+    if result.is_empty() and meets_all(policy, country, prices.with_item_at(at, other)) {
+      meets_all(policy, country, prices)
     }
   }
 
+  var found = own_breaches(policy, country, prices, at)
+  for later in at + 1..prices.size {
+    invariant every done in at + 1..later {
+      every saving in policy.plans[done].savings {
+        if found.is_empty() and saving.versus == at {
+          really_saves(saving.percent, prices[done], saving.times * prices[at])
+        }
+      }
+    }
+
+    theirs = own_breaches(policy, country, prices, later)
+    found += theirs.filter(
+      breach => breach is :saves_too_little(short) and short.saving.versus == at
+    )
+  }
+
+  prove if found.is_empty() { plan_meets_all(policy, country, prices, at) }
   found
 }
 
@@ -57,6 +102,13 @@ fn own_breaches(policy: Policy, country: Country, prices: [Price], at: Size) -> 
   require at < prices.size, prices.size == policy.plans.size
 
   claim result.is_empty() == plan_meets_all(policy, country, prices, at)
+  claim every breach in result { breach.is_true(policy, country, prices, at) }
+  claim every saving in policy.plans[at].savings {
+    really_saves(saving.percent, prices[at], saving.times * prices[saving.versus])
+      or any breach in result {
+        breach is :saves_too_little(short) and short.saving == saving
+      }
+  }
 
   plan = policy.plans[at]
   Quote { price, kept } = country.quote(prices[at])

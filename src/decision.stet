@@ -1,7 +1,7 @@
 // Decides one country's prices, the savings that it can display, and the reasons for any change.
 import ./constraints { Breach, meets_all }
 import ./countries { Country, Quote }
-import ./ladder { Plan }
+import ./ladder { Plan, Plans, gives_savings }
 import ./money { Price }
 import ./policy { Policy }
 import ./savings { Saving, really_saves }
@@ -34,6 +34,46 @@ spec fn shows_savings(plan: Plan, prices: [Price], price: Price, claims: [Claim]
   }
 }
 
+// Whether a status says what became of the current price, with a reason if it changed. Each reason
+// has to be true of the old price, beside the other plans' new ones.
+spec fn Status.is_true(
+  self,
+  policy: Policy,
+  country: Country,
+  chosen: [Price],
+  at: Int,
+  current: Price?,
+) -> Bool {
+  opaque
+
+  match self {
+    :added => current is none
+    :unchanged => current == chosen[at]
+    :changed(from, reasons) => current == from.price
+      and from.price != chosen[at]
+      and from.kept == country.keeps(from.price)
+      and not reasons.is_empty()
+      and every reason in reasons {
+        reason.is_true(policy, country, chosen.with_item_at(at, from.price), at)
+      }
+  }
+}
+
+// Whether all that a rung says is true of the chosen price at this position.
+spec fn Rung.is_true(
+  self,
+  policy: Policy,
+  country: Country,
+  chosen: [Price],
+  at: Int,
+  current: Price?,
+) -> Bool {
+  @quote.price == chosen[at]
+    and @quote.kept == country.keeps(chosen[at])
+    and shows_savings(policy.plans[at], chosen, chosen[at], @claims)
+    and @status.is_true(policy, country, chosen, at, current)
+}
+
 // Returns a rung for each plan, or fails with a search.Obstacle.
 pub fn decide(policy: Policy, country: Country, current: [Price?]) -> List<Rung> {
   require current.size == policy.plans.size
@@ -45,9 +85,10 @@ pub fn decide(policy: Policy, country: Country, current: [Price?]) -> List<Rung>
     every prices: List<Price> { not meets_all(policy, country, prices) }
   }
 
-  // What she's told that she keeps is what she does keep.
   claim if succeeds {
-    every rung in result { rung.quote.kept == country.keeps(rung.quote.price) }
+    every at, rung in result {
+      rung.is_true(policy, country, prices_of(result), at, current[at])
+    }
   }
 
   // No buyer is promised more than they save.
@@ -63,12 +104,6 @@ pub fn decide(policy: Policy, country: Country, current: [Price?]) -> List<Rung>
     }
   }
 
-  claim if succeeds {
-    every at, rung in result {
-      shows_savings(policy.plans[at], prices_of(result), rung.quote.price, rung.claims)
-    }
-  }
-
   // Current prices stay while they meet every constraint.
   claim if meets_all(policy, country, current.filter_map(price => price)) {
     succeeds and every at, rung in result {
@@ -76,21 +111,47 @@ pub fn decide(policy: Policy, country: Country, current: [Price?]) -> List<Rung>
     }
   }
 
-  prices = choose(policy, country, current)
-  rungs = List.filled_by(prices.size, at => Rung {
-    quote: country.quote(prices[at]),
-    claims: policy.plans[at].savings.map(advertised => Claim {
-      percent: advertised.real_percent(prices[at], prices[advertised.versus]),
-      advertised,
-    }),
-    status: status(policy, country, prices, at, current[at]),
-  })
+  chosen = choose(policy, country, current)
+  var rungs = List<Rung>()
+  for at, price in chosen {
+    invariant rungs.size == at
+      and every done, rung in rungs { rung.is_true(policy, country, chosen, done, current[done]) }
 
-  prove prices_of(rungs) == prices
+    rungs.push(Rung {
+      quote: country.quote(price),
+      claims: claims_for(policy.plans, chosen, at),
+      status: status(policy, country, chosen, at, current[at]),
+    })
+  }
+
+  prove prices_of(rungs) == chosen
   rungs
 }
 
+fn claims_for(plans: Plans, chosen: [Price], at: Size) -> List<Claim> {
+  proved require at < chosen.size, chosen.size == plans.size, gives_savings(plans, chosen, at)
+
+  claim shows_savings(plans[at], chosen, chosen[at], result)
+
+  plans[at].savings.map(advertised => Claim {
+    percent: advertised.real_percent(chosen[at], chosen[advertised.versus]),
+    advertised,
+  })
+}
+
 fn choose(policy: Policy, country: Country, current: [Price?]) -> List<Price> {
+  proved require current.size == policy.plans.size
+
+  claim if succeeds {
+    meets_all(policy, country, result)
+  } else {
+    every prices: List<Price> { not meets_all(policy, country, prices) }
+  }
+
+  claim if meets_all(policy, country, current.filter_map(price => price)) {
+    succeeds and every at, price in result { current[at] == price }
+  }
+
   listed = current.filter_map(price => price)
   if constraints.are_met(policy, country, listed) { return listed }
 
@@ -105,6 +166,10 @@ fn choose(policy: Policy, country: Country, current: [Price?]) -> List<Price> {
 // The reasons for a change are what the old price would break beside the other plans' new prices.
 // If it had to go anyway, a saving that it would miss against those isn't a reason.
 fn status(policy: Policy, country: Country, chosen: [Price], at: Size, current: Price?) -> Status {
+  proved require at < chosen.size, chosen.size == policy.plans.size
+
+  claim result.is_true(policy, country, chosen, at, current)
+
   from = current else return :added
   if from == chosen[at] { return :unchanged }
 
