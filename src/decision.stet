@@ -4,8 +4,9 @@ import ./countries { Country, Quote }
 import ./ladder { Plan, Plans, gives_savings }
 import ./money { Price }
 import ./policy { Policy }
+import ./proceeds { Proceeds, RightAnswers }
 import ./savings { Saving, really_saves }
-import ./search
+import ./search { holds_what_it_can }
 
 pub type Status = added | unchanged | changed(from: Quote, reasons: List<Breach>)
 
@@ -111,6 +112,10 @@ pub fn decide(policy: Policy, country: Country, current: [Price?]) -> List<Rung>
     }
   }
 
+  claim if succeeds {
+    holds_what_it_can(policy, country, current, prices_of(result))
+  }
+
   chosen = choose(policy, country, current)
   var rungs = List<Rung>()
   for at, price in chosen {
@@ -128,6 +133,17 @@ pub fn decide(policy: Policy, country: Country, current: [Price?]) -> List<Rung>
   rungs
 }
 
+// Nothing calls this. Its claims show that only a wrong answer from Python, or none, can keep
+// `decide` from ending with rungs or an Obstacle. So no other panic on the way is ever reached.
+pub fn always_decides(policy: Policy, country: Country, current: [Price?]) -> List<Rung> {
+  require current.size == policy.plans.size
+
+  claim never panics
+  claim terminates
+
+  with Proceeds = RightAnswers {} { decide(policy, country, current) }
+}
+
 fn claims_for(plans: Plans, chosen: [Price], at: Size) -> List<Claim> {
   proved require at < chosen.size, chosen.size == plans.size, gives_savings(plans, chosen, at)
 
@@ -143,7 +159,7 @@ fn choose(policy: Policy, country: Country, current: [Price?]) -> List<Price> {
   proved require current.size == policy.plans.size
 
   claim if succeeds {
-    meets_all(policy, country, result)
+    meets_all(policy, country, result) and holds_what_it_can(policy, country, current, result)
   } else {
     every prices: List<Price> { not meets_all(policy, country, prices) }
   }
@@ -166,7 +182,10 @@ fn choose(policy: Policy, country: Country, current: [Price?]) -> List<Price> {
 // The reasons for a change are what the old price would break beside the other plans' new prices.
 // If it had to go anyway, a saving that it would miss against those isn't a reason.
 fn status(policy: Policy, country: Country, chosen: [Price], at: Size, current: Price?) -> Status {
-  proved require at < chosen.size, chosen.size == policy.plans.size
+  proved require at < chosen.size, meets_all(policy, country, chosen)
+  proved require if current is some(from) and from != chosen[at] {
+    not meets_all(policy, country, chosen.with_item_at(at, from))
+  }
 
   claim result.is_true(policy, country, chosen, at, current)
 

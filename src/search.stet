@@ -6,7 +6,6 @@ import ./endings { at_or_below, has_ending, midway }
 import ./ladder { Plan, Plans, Span, has_ladder, is_ladder, saves_against }
 import ./money { Percent, Price }
 import ./policy { Band, Policy, Tolerance, is_tolerable }
-import ./proceeds { Proceeds, RightAnswers }
 import ./savings { Saving }
 
 // Why no ladder meets the constraints. `plan` is a position in the list of plans.
@@ -18,12 +17,34 @@ pub type Cause =
   // Even the plan's lowest candidate saves too little against the other plan's highest.
   | no_saving(saving: Saving, lowest: Price, versus_highest: Price)
 
+// Whether a current price only goes if no prices that meet the constraints have it, together with
+// the earlier plans' that stay.
+pub spec fn holds_what_it_can(
+  policy: Policy,
+  country: Country,
+  current: [Price?],
+  chosen: [Price],
+) -> Bool {
+  every other: List<Price> {
+    if meets_all(policy, country, other) {
+      every at, price in other {
+        if current[at] == price and chosen[at] != price {
+          any earlier in 0..at {
+            current[earlier] == chosen[earlier] and other[earlier] != chosen[earlier]
+          }
+        }
+      }
+    }
+  }
+}
+
 // Returns a price for each plan, or fails with an Obstacle. A plan that isn't on sale yet has no
 // current price.
 pub fn best_ladder(policy: Policy, country: Country, current: [Price?]) -> List<Price> {
   require current.size == policy.plans.size
 
   claim if succeeds { meets_all(policy, country, result) }
+  claim if succeeds { holds_what_it_can(policy, country, current, result) }
   claim if fails {
     every prices: List<Price> { not meets_all(policy, country, prices) }
   }
@@ -37,17 +58,6 @@ pub fn best_ladder(policy: Policy, country: Country, current: [Price?]) -> List<
   prices = ladder.highest(policy.plans, country.endings, spans)
   if prices.size < policy.plans.size { panic("each narrowing leaves a ladder") }
   prices
-}
-
-// Nothing calls this. Its claims show that only a wrong answer from Python, or none, can keep the
-// search from ending with a ladder or an Obstacle.
-pub fn search_always_ends(policy: Policy, country: Country, current: [Price?]) -> List<Price> {
-  require current.size == policy.plans.size
-
-  claim never panics
-  claim terminates
-
-  with Proceeds = RightAnswers {} { best_ladder(policy, country, current) }
 }
 
 // Whether each span has just the permitted prices that are within its plan's tolerance.
@@ -120,15 +130,50 @@ spec fn narrows(plans: [Plan], country: Country, was: [Span], spans: [Span]) -> 
     and every at, span in spans { was[at].low <= span.low and span.high <= was[at].high }
 }
 
+// Whether a current price is held, or else every ladder that has it lacks an earlier one that is.
+spec fn is_rightly_held(
+  plans: [Plan],
+  country: Country,
+  current: [Price?],
+  candidates: [Span],
+  held: [Bool],
+  at: Int,
+) -> Bool {
+  held[at] or every other: List<Price> {
+    if is_ladder(plans, country.endings, candidates, other) and current[at] == other[at] {
+      any earlier in 0..at { held[earlier] and current[earlier] != other[earlier] }
+    }
+  }
+}
+
+// Whether the spans are the candidates, with each held plan's narrowed to its current price.
+spec fn are_pinned(current: [Price?], candidates: [Span], held: [Bool], spans: [Span]) -> Bool {
+  every at, span in spans {
+    if held[at] {
+      current[at] == span.low and span.low == span.high
+    } else {
+      span == candidates[at]
+    }
+  }
+}
+
 // Keeps each current price in turn if that leaves a ladder, and returns which ones were kept.
 fn hold(plans: Plans, country: Country, current: [Price?], edit spans: List<Span>) -> List<Bool> {
   proved require current.size == plans.size, has_ladder(plans, country.endings, spans)
 
   claim result.size == plans.size and narrows(plans, country, old spans, spans)
+  claim are_pinned(current, old spans, result, spans)
+  claim every at in 0..plans.size {
+    is_rightly_held(plans, country, current, old spans, result, at)
+  }
 
   var held = List.filled(plans.size, false)
   for at, listed in current {
     invariant held.size == plans.size and narrows(plans, country, old spans, spans)
+    invariant are_pinned(current, old spans, held, spans) and not held[at..].has(true)
+    invariant every done in 0..at {
+      is_rightly_held(plans, country, current, old spans, held, done)
+    }
 
     if listed is some(price) and can_have(plans, country, spans, at, price) {
       spans[at] = Span.only(price)
