@@ -8,6 +8,12 @@ import ./proceeds { Kept, Proceeds, Terms, amount_kept }
 
 pub data Country { name: Text, currency: Currency, endings: List<Ending>, terms: Terms }
 
+pub spec fn have_own_names(countries: [Country]) -> Bool {
+  every at, country in countries {
+    every earlier in 0..at { countries[earlier].name != country.name }
+  }
+}
+
 // A price, and what the developer keeps of it today.
 pub data Quote { price: Price, kept: Kept }
 

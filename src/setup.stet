@@ -1,7 +1,7 @@
 // Reads the setup file, which has the plans, the constraints and the countries.
 import json { Json }
 import scan
-import ./countries { Country }
+import ./countries { Country, have_own_names }
 import ./endings { Ending }
 import ./input { Invalid }
 import ./ladder { Plan, Plans, Target }
@@ -39,8 +39,17 @@ data CountryEntry {
 }
 
 pub type Setup { pub readonly policy: Policy, file: SetupFile }
+  claim are_distinct(@file.plans.map(plan => plan.name[..]))
+  claim are_distinct(@file.countries.map(country => country.name[..]))
+  claim are_read_from(@policy.plans, @file.plans)
+
+pub spec fn Setup.is_from(self, text: Str) -> Bool {
+  json.decode_strict<SetupFile>(text) returns file and identical(@file, file)
+}
 
 pub fn read(text: Str) -> Setup {
+  claim if succeeds { result.is_from(text) }
+
   file = json.decode_strict<SetupFile>(text) catch e { fail with_line(e, text) }
   if file.plans.is_empty() { fail Invalid { message: "there are no plans" } }
   if file.countries.is_empty() { fail Invalid { message: "there are no countries" } }
@@ -61,6 +70,21 @@ pub fn read(text: Str) -> Setup {
 
 // Gives each country its endings and today's rate.
 pub fn Setup.countries(self, rates: Map<Text, Rate>) -> List<Country> {
+  claim if succeeds { have_own_names(result) }
+
+  // None is left out, or given another currency's rate or endings.
+  claim if succeeds {
+    result.size == @file.countries.size and every at, entry in @file.countries {
+      Country { name, currency, endings, terms } = result[at]
+      name == entry.name
+        and currency.code == entry.currency
+        and rates.get(entry.currency) == terms.rate
+        and @file.endings.get(entry.currency) is some(texts)
+        and endings.size == texts.size
+        and every index, text in texts { Ending.read(text, currency) == endings[index] }
+    }
+  }
+
   @file.countries.map(entry => {
     currency = read_currency(entry.currency)
     endings = read_endings(@file.endings, currency)
@@ -84,9 +108,19 @@ fn with_line(error: json.Error, text: Str) -> Invalid {
   Invalid { message: line + message.replace(line, "") }
 }
 
+spec fn are_distinct(names: [Str]) -> Bool {
+  every at, name in names {
+    every earlier in 0..at { names[earlier] != name }
+  }
+}
+
 fn check_distinct(names: [Str]) {
+  claim succeeds == are_distinct(names)
+
   var seen = Set<Text>()
-  for name in names {
+  for at, name in names {
+    invariant every other: Text { seen.has(other) == names[..at].has(other) }
+
     if seen.has(name) { fail Invalid { message: "{name} is listed twice" } }
     seen.add(name)
   }
@@ -96,9 +130,30 @@ fn read_currency(code: Str) -> Currency {
   Currency.of(code) else fail Invalid { message: "\"{code}\" isn't a currency code, such as EUR" }
 }
 
+// Whether each plan has its entry's target and savings, each against the plan that it names.
+spec fn are_read_from(plans: [Plan], entries: [PlanEntry]) -> Bool {
+  plans.size == entries.size and every at, entry in entries {
+    Plan { name, target, savings } = plans[at]
+    name == entry.name
+      and target == entry.keep
+      and savings.size == entry.savings.size
+      and every index, given in entry.savings {
+        Saving { percent, times, versus } = savings[index]
+        percent == given.percent
+          and times == given.times
+          and versus < at
+          and plans[versus].name == given.versus
+      }
+  }
+}
+
 fn read_plans(entries: [PlanEntry]) -> Plans {
+  claim if succeeds { are_read_from(result, entries) }
+
   var plans = List<Plan>()
-  for entry in entries {
+  for at, entry in entries {
+    invariant are_read_from(plans, entries[..at])
+
     savings = entry.savings.map(saving => {
       versus = plans.find_where(plan => plan.name == saving.versus) else fail Invalid {
         message: "{entry.name} is compared with {saving.versus}, which isn't an earlier plan",
