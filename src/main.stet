@@ -36,9 +36,48 @@ fn load<T: Owned>(file: cli.File, parse: fn(Str) -> T fails Invalid) -> T {
   parse(text) catch e { fail bad_input("{file}: {e.message}") }
 }
 
+data Inputs { policy: Policy, countries: List<Country>, current: Current }
+
+fn read_inputs(options: Options) -> Inputs {
+  // The plans and the countries are those of her setup.
+  claim if succeeds {
+    last setup.read returned given
+      and identical(result.policy, given.policy)
+      and given.has_countries(result.countries)
+      and any io.read_text(path, _) returned text {
+        path == options.setup.path() and given.is_from(text)
+      }
+  }
+
+  // The current prices are those in her file, and without one there are none.
+  claim if succeeds {
+    if options.current is some(file) {
+      any io.read_text(path, _) returned text {
+        path == file.path() and result.current.is_from(text, result.countries)
+      }
+    } else {
+      result.current.is_empty()
+    }
+  }
+
+  given = load(options.setup, text => setup.read(text))
+  todays_rates = load(options.rates, text => rates.read(text, given.policy.home))
+  countries = given.countries(todays_rates) catch e {
+    fail bad_input("{options.setup}: {e.message}")
+  }
+
+  current = match options.current {
+    some(file) => load(file, text => Current.read(text, given.policy.plans, countries))
+    none => Current.empty()
+  }
+
+  Inputs { policy: given.policy, countries, current }
+}
+
 data Outcome { report: Text, price_list: Text, unpriced: Int }
 
-fn price_all(policy: Policy, countries: [Country], current: Current) -> Outcome {
+fn price_all(inputs: Inputs) -> Outcome {
+  Inputs { policy, countries, current } = inputs
   var text = "", tally = Tally.new(), list = price_list.Writer.new()
   for country in countries {
     section = Section { policy, country }
@@ -88,18 +127,7 @@ fn publish(outcome: Outcome, out: Path?) {
 
 fn run(options: Options) {
   refuse_to_overwrite_inputs(options)
-  given = load(options.setup, text => setup.read(text))
-  todays_rates = load(options.rates, text => rates.read(text, given.policy.home))
-  countries = given.countries(todays_rates) catch e {
-    fail bad_input("{options.setup}: {e.message}")
-  }
-
-  current = match options.current {
-    some(file) => load(file, text => Current.read(text, given.policy.plans, countries))
-    none => Current.empty()
-  }
-
-  publish(price_all(given.policy, countries, current), options.out?.path())
+  publish(price_all(read_inputs(options)), options.out?.path())
 }
 
 fn main() -> u8 {

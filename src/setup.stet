@@ -68,21 +68,23 @@ pub fn read(text: Str) -> Setup {
   Setup { policy, file }
 }
 
+// Whether these are all of the setup's countries, each with its own currency and its endings.
+pub spec fn Setup.has_countries(self, countries: [Country]) -> Bool {
+  countries.size == @file.countries.size and every at, entry in @file.countries {
+    Country { name, currency, endings, .. } = countries[at]
+    name == entry.name
+      and currency.code == entry.currency
+      and @file.endings.get(entry.currency) is some(texts)
+      and endings.size == texts.size
+      and every index, text in texts { Ending.read(text, currency) == endings[index] }
+  }
+}
+
 // Gives each country its endings and today's rate.
 pub fn Setup.countries(self, rates: Map<Text, Rate>) -> List<Country> {
-  claim if succeeds { have_own_names(result) }
-
-  // None is left out, or given another currency's rate or endings.
+  claim if succeeds { @has_countries(result) and have_own_names(result) }
   claim if succeeds {
-    result.size == @file.countries.size and every at, entry in @file.countries {
-      Country { name, currency, endings, terms } = result[at]
-      name == entry.name
-        and currency.code == entry.currency
-        and rates.get(entry.currency) == terms.rate
-        and @file.endings.get(entry.currency) is some(texts)
-        and endings.size == texts.size
-        and every index, text in texts { Ending.read(text, currency) == endings[index] }
-    }
+    every country in result { rates.get(country.currency.code) == country.terms.rate }
   }
 
   @file.countries.map(entry => {
