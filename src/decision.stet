@@ -61,7 +61,7 @@ spec fn Status.is_true(
 }
 
 // Whether all that a rung says is true of the chosen price at this position.
-spec fn Rung.is_true(
+pub spec fn Rung.is_true(
   self,
   policy: Policy,
   country: Country,

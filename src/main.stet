@@ -3,13 +3,13 @@ import cli
 import io
 import system
 import ./countries { Country }
-import ./decision
 import ./input { Invalid }
 import ./policy { Policy }
 import ./price_list { Current }
 import ./rates
-import ./report { Section, Tally }
+import ./report
 import ./setup
+import ./verdict { Verdict }
 
 // Chooses local prices for an app's plans.
 data Options {
@@ -74,26 +74,19 @@ fn read_inputs(options: Options) -> Inputs {
   Inputs { policy: given.policy, countries, current }
 }
 
-data Outcome { report: Text, price_list: Text, unpriced: Int }
-
-fn price_all(inputs: Inputs) -> Outcome {
+// Whether there's a right verdict for each country in turn, given its own current prices.
+spec fn are_right(inputs: Inputs, verdicts: [Verdict]) -> Bool {
   Inputs { policy, countries, current } = inputs
-  var text = "", tally = Tally.new(), list = price_list.Writer.new()
-  for country in countries {
-    section = Section { policy, country }
-    listed = current.prices_in(country, policy.plans)
-    rungs = decision.decide(policy, country, listed) catch obstacle {
-      text.add(section.unpriced(obstacle))
-      tally.add_unpriced()
-      continue
-    }
-
-    text.add(section.priced(rungs))
-    tally.add_priced(rungs)
-    list.add(policy, country, rungs)
+  verdicts.size == countries.size and every at, country in countries {
+    verdicts[at].is_right(policy, country, current.prices_of(country, policy.plans))
   }
+}
 
-  Outcome { report: text + tally.summary(), price_list: list.finish(), unpriced: tally.unpriced }
+fn decide_all(inputs: Inputs) -> List<Verdict> {
+  claim are_right(inputs, result)
+
+  Inputs { policy, countries, current } = inputs
+  countries.map(country => Verdict.of(policy, country, current.prices_in(country, policy.plans)))
 }
 
 fn refuse_to_overwrite_inputs(options: Options) {
@@ -104,30 +97,35 @@ fn refuse_to_overwrite_inputs(options: Options) {
   }
 }
 
-fn publish(outcome: Outcome, out: Path?) {
+fn publish(policy: Policy, countries: [Country], verdicts: [Verdict], out: Path?) {
+  proved require verdicts.size == countries.size
+
   // The current list is never replaced by one that lacks a country, or before the reasons for its
   // changes, which a second run couldn't give, have been printed.
-  claim if outcome.unpriced > 0 { io.save never called }
+  claim if verdicts.any(verdict => verdict is :unpriced(_)) { io.save never called }
   claim before io.save(_, _, _) { io.write_stdout returned _ }
 
-  io.write_stdout(outcome.report) catch e {
+  io.write_stdout(report.write(policy, countries, verdicts)) catch e {
     fail Failure { exit_code: exit_output_lost, message: "the report is incomplete: {e}" }
   }
 
-  if outcome.unpriced > 0 {
-    message = "{outcome.unpriced.with_noun("country", "countries")} can't be priced, so there's no price list"
+  list = price_list.write(policy, countries, verdicts) else {
+    unpriced = verdicts.count(verdict => verdict is :unpriced(_))
+    message =
+      "{unpriced.with_noun("country", "countries")} can't be priced, so there's no price list"
     fail Failure { exit_code: exit_unpriced, message }
   }
 
   path = out else return
-  io.save(path, outcome.price_list) catch e {
+  io.save(path, list) catch e {
     fail Failure { exit_code: exit_output_lost, message: "can't save {e.unquoted()}" }
   }
 }
 
 fn run(options: Options) {
   refuse_to_overwrite_inputs(options)
-  publish(price_all(read_inputs(options)), options.out?.path())
+  inputs = read_inputs(options)
+  publish(inputs.policy, inputs.countries, decide_all(inputs), options.out?.path())
 }
 
 fn main() -> u8 {

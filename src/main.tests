@@ -39,6 +39,7 @@ test "a country that can't be priced doesn't hide the others" with scenarios {
     expect ran.exit_code == 1
       and ran.stderr == "ladders: 1 country can't be priced, so there's no price list\n"
     expect ran.stdout.contains("(USD)\n  NO PRICES") and ran.stdout.contains("monthly  1000")
+    expect ran.stdout.ends_with("Countries: 0 unchanged, 1 with new prices, 1 with no prices\n")
   })
 }
 

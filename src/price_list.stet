@@ -1,11 +1,11 @@
 // The price list, which is a CSV file with a row for each plan in each country.
 import csv
 import ./countries { Country, have_own_names }
-import ./decision { Rung }
 import ./input { Invalid }
 import ./ladder { Plan }
 import ./money { Price }
 import ./policy { Policy }
+import ./verdict { Verdict }
 
 data Row { country: Text, plan: Text, currency: Text, price: Text }
 Row is csv.Csv
@@ -103,28 +103,29 @@ fn Row.invalid(self, problem: Str) -> Invalid {
   Invalid { message: "{@plan} in {@country}: {problem}" }
 }
 
+pub spec fn Current.prices_of(self, country: Country, plans: [Plan]) -> [Price?] {
+  plans.map(plan => @price_of(country.name, plan.name))
+}
+
 // Returns each plan's current price in a country, if it has one.
 pub fn Current.prices_in(self, country: Country, plans: [Plan]) -> List<Price?> {
-  claim result == plans.map(plan => @price_of(country.name, plan.name))
+  claim result == @prices_of(country, plans)
 
   plans.map(plan => @prices.get((country.name, plan.name)))
 }
 
-// Builds a price list that can be the next run's current one.
-pub type Writer { rows: csv.Writer }
-
-pub fn Writer.new() -> Writer {
-  var rows = csv.Writer.for_people(',', line_ending: :lf)
-  rows.write_row(["country", "plan", "currency", "price", "claims"])
-  Writer { rows }
-}
-
-pub fn Writer.add(edit self, policy: Policy, country: Country, rungs: [Rung]) {
-  for at, rung in rungs {
-    price = country.currency.write(rung.quote.price)
-    claims = rung.claims.map(shown => shown.wording(policy)).join("; ")
-    @rows.write_row([country.name, policy.plans[at].name, country.currency.code, price, claims])
+// Writes a price list that can be the next run's current one, unless a country has no prices.
+pub fn write(policy: Policy, countries: [Country], verdicts: [Verdict]) -> Text? {
+  var writer = csv.Writer.for_people(',', line_ending: :lf)
+  writer.write_row(["country", "plan", "currency", "price", "claims"])
+  for index, country in countries {
+    :priced(rungs) = verdicts[index] else return none
+    for at, rung in rungs {
+      price = country.currency.write(rung.quote.price)
+      claims = rung.claims.map(shown => shown.wording(policy)).join("; ")
+      writer.write_row([country.name, policy.plans[at].name, country.currency.code, price, claims])
+    }
   }
-}
 
-pub fn Writer.finish(take self) -> Text { @rows.take_text() }
+  writer.take_text()
+}

@@ -8,11 +8,25 @@ import ./policy { Policy }
 import ./proceeds { Kept }
 import ./savings { Saving }
 import ./search { Obstacle }
+import ./verdict { Verdict }
+
+pub fn write(policy: Policy, countries: [Country], verdicts: [Verdict]) -> Text {
+  var text = ""
+  for at, country in countries { text.add(Section { policy, country }.write(verdicts[at])) }
+  text + summary(verdicts)
+}
 
 // One country's part of the report.
-pub data Section { policy: read Policy, country: read Country }
+data Section { policy: read Policy, country: read Country }
 
-pub fn Section.priced(self, rungs: [Rung]) -> Text {
+fn Section.write(self, verdict: Verdict) -> Text {
+  match verdict {
+    :priced(rungs) => @priced(rungs)
+    :unpriced(obstacle) => @unpriced(obstacle)
+  }
+}
+
+fn Section.priced(self, rungs: [Rung]) -> Text {
   var rows = List<List<Text>>(), claims = List<Text>(), changes = List<Text>()
   for at, rung in rungs {
     name = @policy.plans[at].name
@@ -35,7 +49,7 @@ pub fn Section.priced(self, rungs: [Rung]) -> Text {
   @under_heading(prices.lines().map(line => "{line}") + claims + changes)
 }
 
-pub fn Section.unpriced(self, obstacle: Obstacle) -> Text {
+fn Section.unpriced(self, obstacle: Obstacle) -> Text {
   plan = @policy.plans[obstacle.plan]
   match obstacle.cause {
     :no_candidate(neighbors) => {
@@ -89,17 +103,11 @@ fn Section.home(self, kept: Kept) -> Text {
   "{kept / 10_000}.{Int(kept % 10_000).zero_pad(4)} {@policy.home.code}"
 }
 
-// The number of countries with each outcome.
-pub type Tally { unchanged: Int = 0, repriced: Int = 0, pub readonly unpriced: Int = 0 }
-
-pub fn Tally.new() -> Tally { Tally {} }
-
-pub fn Tally.add_priced(edit self, rungs: [Rung]) {
-  if rungs.all(rung => rung.status is :unchanged) { @unchanged += 1 } else { @repriced += 1 }
-}
-
-pub fn Tally.add_unpriced(edit self) { @unpriced += 1 }
-
-pub fn Tally.summary(self) -> Text {
-  "Countries: {@unchanged} unchanged, {@repriced} with new prices, {@unpriced} with no prices\n"
+fn summary(verdicts: [Verdict]) -> Text {
+  unpriced = verdicts.count(verdict => verdict is :unpriced(_))
+  unchanged = verdicts.count(
+    verdict => verdict is :priced(rungs) and rungs.all(rung => rung.status is :unchanged)
+  )
+  repriced = verdicts.size - unchanged - unpriced
+  "Countries: {unchanged} unchanged, {repriced} with new prices, {unpriced} with no prices\n"
 }

@@ -3,9 +3,7 @@ import ./ladder { Plans }
 
 fn report_on(plans: Plans, current: [Price?] = [none, none, none]) -> Text {
   (policy, country) = (within_ten_percent(plans), duty_free(1))
-  section = Section { policy, country }
-  rungs = decision.decide(policy, country, current) catch e { return section.unpriced(e) }
-  section.priced(rungs)
+  Section { policy, country }.write(Verdict.of(policy, country, current))
 }
 
 test "a section has the prices, the claims and the reasons" {
