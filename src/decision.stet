@@ -13,7 +13,15 @@ pub type Status = added | unchanged | changed(from: Quote, reasons: List<Breach>
 // A plan can be shown as saving `percent`, which is at least the advertised percentage.
 pub data Claim { percent: Int, advertised: Saving }
 
+// How a claim has to read, in the report and in the price list.
+pub spec fn Claim.words(self, policy: Policy) -> [u8] {
+  versus = policy.plans.get(@advertised.versus) else return []
+  "Save {@percent}% compared with {@advertised.times} × {versus.name}".bytes
+}
+
 pub fn Claim.wording(self, policy: Policy) -> Text {
+  claim result == @words(policy)
+
   "Save {@percent}% compared with {@advertised.times} × {policy.plans[@advertised.versus].name}"
 }
 

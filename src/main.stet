@@ -23,6 +23,16 @@ Options is cli.Cli {
   setup as "SETUP", rates as "RATES", current as "--current FILE", out as "--out FILE"
 }
 
+// All that's ever saved is a whole price list, with the right verdicts for her files.
+claim never uses files except [files.read, io.save]
+
+claim before io.save(_, text, _) {
+  last read_inputs returned inputs
+    and last decide_all returned verdicts
+    and are_right(inputs, verdicts)
+    and price_list.lists(text, inputs.policy, inputs.countries, verdicts)
+}
+
 const exit_unpriced: u8 = 1
 const exit_bad_input: u8 = 2
 const exit_output_lost: u8 = 3

@@ -1,6 +1,7 @@
 // The price list, which is a CSV file with a row for each plan in each country.
 import csv
 import ./countries { Country, have_own_names }
+import ./decision { Rung }
 import ./input { Invalid }
 import ./ladder { Plan }
 import ./money { Price }
@@ -114,17 +115,84 @@ pub fn Current.prices_in(self, country: Country, plans: [Plan]) -> List<Price?> 
   plans.map(plan => @prices.get((country.name, plan.name)))
 }
 
+// Whether the text is CSV that has a row for each plan in each country, and after its heading no
+// other, with just what was decided for that plan.
+pub spec fn lists(text: [u8], policy: Policy, countries: [Country], verdicts: [Verdict]) -> Bool {
+  opaque
+
+  any rows: List<List<Text>> {
+    csv.is_written_table(text, rows, ',', true) and is_table_of(rows, policy, countries, verdicts)
+  }
+}
+
+spec fn is_table_of(
+  rows: [List<Text>],
+  policy: Policy,
+  countries: [Country],
+  verdicts: [Verdict],
+) -> Bool {
+  rows.size == 1 + countries.size * policy.plans.size
+    and rows[0] == ["country", "plan", "currency", "price", "claims"]
+    and every index, country in countries {
+      verdicts.get(index) is some(:priced(rungs)) and every at, plan in policy.plans {
+        rungs.get(at) is some(rung)
+          and rows.get(1 + index * policy.plans.size + at) is some(row)
+          and is_row_of(row, policy, country, plan, rung)
+      }
+    }
+}
+
+spec fn is_row_of(row: [Text], policy: Policy, country: Country, plan: Plan, rung: Rung) -> Bool {
+  opaque
+
+  row.size == 5
+    and row[..3] == [country.name, plan.name, country.currency.code]
+    and row[3] == fixed_point_text(rung.quote.price, country.currency.decimals)
+    and row[4] == rung.claims.map(shown => shown.words(policy)).join("; ")
+}
+
 // Writes a price list that can be the next run's current one, unless a country has no prices.
 pub fn write(policy: Policy, countries: [Country], verdicts: [Verdict]) -> Text? {
-  var writer = csv.Writer.for_people(',', line_ending: :lf)
-  writer.write_row(["country", "plan", "currency", "price", "claims"])
+  proved require verdicts.size == countries.size
+
+  claim (result is none) == verdicts.any(verdict => verdict is :unpriced(_))
+  claim if result is some(text) { lists(text, policy, countries, verdicts) }
+
+  var rows: List<List<Text>> = [["country", "plan", "currency", "price", "claims"]]
   for index, country in countries {
+    invariant is_table_of(rows, policy, countries[..index], verdicts)
+
     :priced(rungs) = verdicts[index] else return none
-    for at, rung in rungs {
-      price = country.currency.write(rung.quote.price)
-      claims = rung.claims.map(shown => shown.wording(policy)).join("; ")
-      writer.write_row([country.name, policy.plans[at].name, country.currency.code, price, claims])
-    }
+    rows += List.filled_by(
+      policy.plans.size,
+      at => cells(policy, country, policy.plans[at], rungs[at]),
+    )
+  }
+
+  to_csv(rows)
+}
+
+fn cells(policy: Policy, country: Country, plan: Plan, rung: Rung) -> List<Text> {
+  claim is_row_of(result, policy, country, plan, rung)
+
+  price = country.currency.write(rung.quote.price)
+  claims = rung.claims.map(shown => shown.wording(policy)).join("; ")
+  [country.name, plan.name, country.currency.code, price, claims]
+}
+
+fn to_csv(rows: [List<Text>]) -> Text {
+  proved require every row in rows { not row.is_empty() }
+
+  claim csv.is_written_table(result, rows, ',', true)
+
+  var writer = csv.Writer.for_people(',', line_ending: :lf)
+  for at, row in rows {
+    invariant writer.escapes_formulas() and writer.separator_byte() == ','
+    invariant csv.is_written_table(writer.pending_text(), rows[..at], ',', true)
+
+    spec before = writer.pending_text()
+    writer.write_row(row)
+    proof csv.written_table_grows(writer.pending_text(), before, rows, at, writer)
   }
 
   writer.take_text()
