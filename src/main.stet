@@ -133,6 +133,24 @@ fn publish(policy: Policy, countries: [Country], verdicts: [Verdict], out: Path?
 }
 
 fn run(options: Options) {
+  // It prints one report, of the same verdicts as the list's.
+  claim read_inputs.calls.size <= 1 and decide_all.calls.size <= 1
+  claim io.write_stdout.calls.size <= 1
+  claim never uses Stdout except [io.write_stdout]
+  claim before io.write_stdout(text) {
+    last read_inputs returned inputs
+      and last decide_all returned verdicts
+      and are_right(inputs, verdicts)
+      and report.shows(text, inputs.policy, inputs.countries, verdicts)
+  }
+
+  // Success means that the report was printed, and that the list was saved where she asked.
+  claim if succeeds {
+    io.write_stdout returned _ and (options.out is none or io.save returned _)
+  }
+
+  claim before io.save(path, _, _) { options.out is some(file) and path == file.path() }
+
   refuse_to_overwrite_inputs(options)
   inputs = read_inputs(options)
   publish(inputs.policy, inputs.countries, decide_all(inputs), options.out?.path())

@@ -1,25 +1,36 @@
 // Words each country's outcome for the developer to read.
+part report_spec
+
 import unicode
-import ./constraints { Breach }
-import ./countries { Country }
+import ./constraints { Breach, Shortfall }
+import ./countries { Country, Quote }
 import ./decision { Rung, Status }
+import ./ladder { Plan }
 import ./money { Price }
 import ./policy { Policy }
 import ./proceeds { Kept }
-import ./savings { Saving }
 import ./search { Obstacle }
 import ./verdict { Verdict }
 
 pub fn write(policy: Policy, countries: [Country], verdicts: [Verdict]) -> Text {
-  var text = ""
-  for at, country in countries { text.add(Section { policy, country }.write(verdicts[at])) }
-  text + summary(verdicts)
+  proved require verdicts.size == countries.size
+
+  claim shows(result, policy, countries, verdicts)
+
+  sections = List.filled_by(
+    countries.size,
+    at => Section { policy, country: countries[at] }.write(verdicts[at]),
+  )
+  prove are_sections(sections, policy, countries, verdicts)
+  sections.join("") + summary(verdicts)
 }
 
 // One country's part of the report.
 data Section { policy: read Policy, country: read Country }
 
 fn Section.write(self, verdict: Verdict) -> Text {
+  claim @shows(result, verdict)
+
   match verdict {
     :priced(rungs) => @priced(rungs)
     :unpriced(obstacle) => @unpriced(obstacle)
@@ -27,29 +38,55 @@ fn Section.write(self, verdict: Verdict) -> Text {
 }
 
 fn Section.priced(self, rungs: [Rung]) -> Text {
-  var rows = List<List<Text>>(), claims = List<Text>(), changes = List<Text>()
+  require rungs.size == @policy.plans.size
+
+  claim @shows(result, :priced(rungs))
+
+  rows = List.filled_by(rungs.size, at => @cells(@policy.plans[at], rungs[at]))
+  notes = @claims(rungs) + @changes(rungs)
+  @under_heading(in_columns(rows) + notes)
+}
+
+fn Section.cells(self, plan: Plan, rung: Rung) -> List<Text> {
+  claim @is_row_of(result, plan, rung)
+
+  [plan.name, @local(rung.quote.price), "keeps", @home(rung.quote.kept), @label(rung.status)]
+}
+
+fn in_columns(rows: [List<Text>]) -> List<Text> {
+  unicode.format_table(rows, [:left, :right, :left, :right]).lines().map(line => "{line}")
+}
+
+fn Section.claims(self, rungs: [Rung]) -> List<Text> {
+  claim result == @claim_words(rungs)
+
+  var lines = List<Text>()
   for at, rung in rungs {
     name = @policy.plans[at].name
-    rows.push([
-      name,
-      @local(rung.quote.price),
-      "keeps",
-      @home(rung.quote.kept),
-      @label(rung.status),
-    ])
-    for shown in rung.claims { claims.push("Claim for {name}: {shown.wording(@policy)}") }
-    if rung.status is :changed(from, reasons) {
-      for reason in reasons {
-        changes.push("Why {name} changed: {@explain(reason, from.price, from.kept)}")
-      }
-    }
+    lines += rung.claims.map(shown => "Claim for {name}: {shown.wording(@policy)}")
   }
 
-  prices = unicode.format_table(rows, [:left, :right, :left, :right])
-  @under_heading(prices.lines().map(line => "{line}") + claims + changes)
+  lines
+}
+
+fn Section.changes(self, rungs: [Rung]) -> List<Text> {
+  claim result == @change_words(rungs)
+
+  var lines = List<Text>()
+  for at, rung in rungs {
+    invariant lines == range_list(0, at).flat_map(done => @why_words(done, rungs[done].status))
+
+    :changed(from, reasons) = rung.status else continue
+    name = @policy.plans[at].name
+    lines += reasons.map(reason => "Why {name} changed: {@explain(reason, from)}")
+  }
+
+  lines
 }
 
 fn Section.unpriced(self, obstacle: Obstacle) -> Text {
+  claim @shows(result, :unpriced(obstacle))
+
   plan = @policy.plans[obstacle.plan]
   match obstacle.cause {
     :no_candidate(neighbors) => {
@@ -58,14 +95,21 @@ fn Section.unpriced(self, obstacle: Obstacle) -> Text {
       nearest = neighbors.map(quote => "{@local(quote.price)} would keep {@home(quote.kept)}")
       @under_heading(["NO PRICES: no permitted price for {plan.name} keeps {wanted}"] + nearest)
     }
-    :no_saving(saving, lowest, highest) => @under_heading([
-      "NO PRICES: within the tolerance, {plan.name} can't save {saving.percent}%",
-      "At best, {@comparison(obstacle.plan, saving, lowest, highest)}",
-    ])
+    :no_saving(saving, lowest, highest) => {
+      best = Shortfall { plan: obstacle.plan, saving, price: lowest, versus_price: highest }
+      @under_heading([
+        "NO PRICES: within the tolerance, {plan.name} can't save {saving.percent}%",
+        "At best, {@comparison(best)}",
+      ])
+    }
   }
 }
 
 fn Section.under_heading(self, lines: [Text]) -> Text {
+  claim result == @heading_words() + lines.join("\n  ") + "\n\n"
+  claim if lines.first() is some(first) { result.starts_with(@heading_words() + first) }
+
+  proof join_starts_with_first(lines, "\n  ")
   "{@country.name} ({@country.currency.code})\n  {lines.join("\n  ")}\n\n"
 }
 
@@ -77,20 +121,24 @@ fn Section.label(self, status: Status) -> Text {
   }
 }
 
-fn Section.explain(self, breach: Breach, price: Price, kept: Kept) -> Text {
+fn Section.explain(self, breach: Breach, from: Quote) -> Text {
+  claim result == @reason_words(breach, from)
+
+  Quote { price, kept } = from
   keeps = "{@local(price)} keeps {@home(kept)}"
   match breach {
     :ending => "{@local(price)} doesn't have a permitted ending"
     :keeps_too_little(least) => "{keeps}, under the minimum of {@home(least)}"
     :keeps_too_much(most) => "{keeps}, over the maximum of {@home(most)}"
-    :saves_too_little(short) => {
-      real = @comparison(short.plan, short.saving, short.price, short.versus_price)
-      "{real}, short of the advertised {short.saving.percent}%"
-    }
+    :saves_too_little(short) =>
+      "{@comparison(short)}, short of the advertised {short.saving.percent}%"
   }
 }
 
-fn Section.comparison(self, plan: Size, saving: Saving, price: Price, versus_price: Price) -> Text {
+fn Section.comparison(self, short: Shortfall) -> Text {
+  claim result == @comparison_words(short)
+
+  Shortfall { plan, saving, price, versus_price } = short
   percent = saving.real_percent(price, versus_price)
   saved: Text = if percent < 0 { "nothing" } else { "{percent}%" }
   versus = "{saving.times} × {@policy.plans[saving.versus].name} at {@local(versus_price)}"
@@ -100,6 +148,8 @@ fn Section.comparison(self, plan: Size, saving: Saving, price: Price, versus_pri
 fn Section.local(self, price: Price) -> Text { @country.currency.write(price) }
 
 fn Section.home(self, kept: Kept) -> Text {
+  claim result == @kept_words(kept)
+
   "{kept / 10_000}.{Int(kept % 10_000).zero_pad(4)} {@policy.home.code}"
 }
 
