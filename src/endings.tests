@@ -14,6 +14,11 @@ test "an ending with no point is that of a whole amount" {
   expect endings_in("INR", ["99"]) == endings_in("INR", ["99.00"])
 }
 
+test "an ending's leading zeros match a shorter price" {
+  permitted = endings_in("JPY", ["080"])
+  expect permits(permitted, each(80, 1080)) and not permits(permitted, 180)
+}
+
 test "an ending has to suit its currency" {
   expect Ending.read(".99", currency(each("JPY", "KWD"))) is none
   expect Ending.read(each("", ".", ".9", "x.99", "-9.99", "9".repeat(14)), currency("USD")) is none

@@ -73,6 +73,29 @@ test "current prices stay until the rate takes them out of the tolerance" with s
   })
 }
 
+test "current prices are found in a list that a spreadsheet has rearranged" with scenarios {
+  with_tool(() => {
+    rows = [
+      "\u{feff}price,plan,note,currency,country",
+      `7800, yearly ,,JPY,"Japan"`,
+      "1080,monthly,x,JPY,Japan",
+    ]
+    write_file("current", rows.join("\r\n"))
+    printed = run_command("setup rates --current current").stdout
+    expect printed.contains("monthly  1080  keeps   4.5800 USD  unchanged")
+    expect printed.contains("yearly   7800  keeps  33.0933 USD  unchanged")
+  })
+}
+
+test "a current list that can't be read isn't taken for an empty one" with scenarios {
+  contents: Str? = each(none, "", "country,plan,price\n", "country,plan,currency,price\nJapan,mon")
+  with_tool(() => {
+    if contents is some(text) { write_file("list", text) }
+    expect run_command(update) is CommandResult { exit_code: 2, stdout: "", .. }
+    expect read_file("list") == contents
+  })
+}
+
 test "a current price that doesn't fit the setup is refused" with scenarios {
   (rows, message) = each(
     ("Japn,monthly,JPY,980", "monthly in Japn: the setup has no such country"),

@@ -7,6 +7,10 @@ test "a price is written with its currency's own decimals" {
   expect currency("CLF").write(1500) == "0.1500"
 }
 
+test "a code that ISO 4217 doesn't list gets two decimals" {
+  expect currency("QQQ").write(1500) == "15.00"
+}
+
 test "a code is three capital letters" {
   expect Currency.of(each("", "jpy", "EURO", "E1R", "€")) is none
 }

@@ -19,6 +19,14 @@ test "a section has the prices, the claims and the reasons" {
     """
 }
 
+test "lining up the columns keeps every cell, in its own row" (prices: List<(Price, Price)>) {
+  name = each("monthly", "年額")
+  rows = prices.map(
+    ((now, was)) => ["{name}{was}", "{now}", "keeps", "{was}", "new"].map(cell => "{cell}")
+  )
+  expect in_columns(rows).map(line => line.words().map(word => "{word}")) == rows
+}
+
 test "the other reasons are explained" {
   expect report_on(three_plans(5, 40, 9), [449, 3699, 899])
     .contains("Why monthly changed: 4.49 keeps 4.4900 USD, under the minimum of 4.5000 USD\n")

@@ -1,5 +1,5 @@
 #!/usr/bin/env python3
-"""Runs the built program on the example as its rates drift, and audits each price list that it saves.
+"""Runs the built program on the example as its rates drift, and audits each report and price list.
 
 The audit reads only the files, and calculates with exact fractions.
 """
@@ -81,6 +81,21 @@ def audit(rows, country, rate, previous):
     return prices
 
 
+def audit_report(section, rows, country, rate, previous):
+    """Checks that a country's part of the report agrees with the saved list and the one before."""
+    heading, *lines = (" ".join(line.split()) for line in section.splitlines())
+    assert heading == f"{country['name']} ({country['currency']})", section
+    prices, claims = [], []
+    for row in rows:
+        if row["country"] == country["name"]:
+            plan, price, was = row["plan"], row["price"], previous.get(row["plan"])
+            amount = float(kept(Fraction(price), country, rate))
+            label = "new" if was is None else "unchanged" if was == price else f"was {was}"
+            prices.append(f"{plan} {price} keeps {amount:.4f} {SETUP['home_currency']} {label}")
+            claims += [f"Claim for {plan}: {claim}" for claim in row["claims"].split("; ") if claim]
+    assert [line for line in lines if not line.startswith("Why ")] == prices + claims, section
+
+
 def main():
     rng = random.Random(1)
     rates = {row["currency"]: row["rate"] for row in read_rows(EXAMPLE / "rates.csv")}
@@ -95,7 +110,9 @@ def main():
         rows = read_rows("prices.csv")
         for country, section in zip(SETUP["countries"], sections, strict=True):
             previous = on_sale.get(country["name"], {})
-            prices = audit(rows, country, Fraction(rates[country["currency"]]), previous)
+            rate = Fraction(rates[country["currency"]])
+            prices = audit(rows, country, rate, previous)
+            audit_report(section, rows, country, rate, previous)
             for plan, old_price in previous.items():
                 changed = prices[plan] != old_price
                 assert changed == (f"Why {plan} changed" in section), section
