@@ -115,6 +115,12 @@ fn publish(policy: Policy, countries: [Country], verdicts: [Verdict], out: Path?
   claim if verdicts.any(verdict => verdict is :unpriced(_)) { io.save never called }
   claim before io.save(_, _, _) { io.write_stdout returned _ }
 
+  // Nothing else keeps her from her list.
+  claim fails
+    == (verdicts.any(verdict => verdict is :unpriced(_))
+      or io.write_stdout failed _
+      or io.save failed _)
+
   io.write_stdout(report.write(policy, countries, verdicts)) catch e {
     fail Failure { exit_code: exit_output_lost, message: "the report is incomplete: {e}" }
   }
