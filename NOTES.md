@@ -21,12 +21,16 @@ SPEC.md is a brief, so these were decided without the owner.
 6. A country's current prices stay unchanged while they meet all of my constraints, and I'm given a
    reason for each one that changes.
 7. A country is left without prices only if no set of prices meets my constraints.
+8. The report and the saved list give the same prices and claims, each under its own country and
+   plan, and a saved list has every plan in every country.
 
 ## Other rules
 - A sale's tax and fee are each rounded half up to the currency's smallest unit. What's kept is
   rounded down to four decimals of the home currency. The tolerance includes its edges.
 - A claim is the country's own saving, rounded down to a whole percent. An advertised saving is a
   whole percent from 1 to 99. Other percentages and targets have up to four decimals.
+- A reason for a change is a constraint that the old price would break beside the other plans' new
+  prices. A missed saving is only given if the old price has no fault of its own.
 - Decimals are ISO 4217's, and a code that it doesn't list gets two. Where a store wants whole
   amounts, as for HUF or IDR, use endings with no point.
 - A price is above zero, and has at most fifteen digits, counting its decimals.

@@ -69,22 +69,41 @@ A price that has to change goes back toward its target, and not just inside the 
 the next small swing needn't move it again.
 
 ## What's proved, checked and tested
-**Proved** of the code that decides a country's prices, for every input:
-- The percentage in a claim is never larger than the real saving.
-- Current prices that meet your constraints are all kept, going by Python's figures for what they keep.
+**Proved** of each country's prices, for every input:
+- Every price has a permitted ending, and what you keep of it is within the tolerance.
+- A plan shows each of its own savings and no other. The percentage is the real saving, rounded down,
+  and is at least the one that you advertise.
+- Current prices that meet your constraints are all kept. One only changes if no set of prices that
+  meets them has it, together with the earlier plans' prices that stay.
+- Every change has a reason. Each reason, with its figures, is true of the old price beside the other
+  plans' new ones.
+- A country is left without prices only if no set of prices meets your constraints. So long as Python
+  answers rightly, deciding them never crashes or runs forever.
 
-It's also proved that the function that writes prices gives exactly the currency's number of decimals,
-and that the list is saved only after the report is printed, and never if the count of countries
-without prices is above zero.
+**Proved** of what's read, printed and saved:
+- No plan, saving or country in your setup is left out, and no two plans or countries share a name.
+- The current prices are just those in the rows of your file, each for its own country and plan.
+- The report has a section for each country, with the prices, amounts kept, claims and reasons that
+  were decided for it, each under its own plan, or else with NO PRICES.
+- A saved list has one row for each plan in each country, and no others, with the same prices and
+  claims as the report.
+- A price is written with exactly its currency's number of decimals, and that text reads back as the
+  same price.
+- The list is the only file that's saved. It goes where `--out` says, after the report is printed, and
+  only if every country has prices.
 
-**Checked on every run,** by a check that's proved right and that no decision can skip: every price has
-a permitted ending, every saving is at least the one that you advertise, and Python's figure for what
-you keep is within the tolerance. A run also checks that each change has a reason. If a check failed,
-the program would stop before it printed or saved any price.
+**Checked on every run:** nothing can be proved about Python, so each of its answers has to equal the
+same calculation in whole numbers. If one didn't, the program would stop before it printed or saved
+any price.
 
-**Only tested:**
-- Python's arithmetic, against whole numbers and exact fractions.
-- That the search finds the best set of prices, and gives up only if there's none. It's compared with
-  trying every combination.
-- Each currency's number of decimals, reading your files, and writing the report and the list.
-  test/drift.py audits the saved list through a year of drifting rates.
+**Only tested,** which is where those proofs stop:
+- Parsing the command line, the JSON and the CSV. The proofs start from the parsed fields and rows.
+- Taking the rates, taxes, fees and tolerance from your files, what an ending's text permits, and how
+  many decimals each currency has.
+- That new prices are the nearest to their targets, as in steps 2 and 3 above. The search is compared
+  with trying every combination.
+- In the report, lining up each plan's cells in columns, the explanation after NO PRICES, and the
+  totals on the last line.
+- Error messages and exit codes, and that a crash leaves the old list or the new one.
+
+test/drift.py also audits the built program's reports and lists through a year of drifting rates.
