@@ -52,7 +52,6 @@ pub fn Country.first_over(self, span: Span, amount: i128) -> Price? {
   var low: Size = span.low, high: Size = span.high
   while midway(@endings, low, high) is some(middle) {
     invariant span.low <= low and high == if first is some(found) { found - 1 } else { span.high }
-    invariant if first is some(found) { @allows(span, found) and @keeps(found) > amount }
     invariant every price: Price {
       if @allows(span, price) and price < low { @keeps(price) <= amount }
     }

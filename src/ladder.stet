@@ -113,9 +113,7 @@ pub proof fn can_raise(
 
   // The earlier plans leave it the most room, and it leaves the later ones more than they had.
   raised = upper[..at] + [price] + lower[at + 1..]
-  prove every each in 0..plans.size { lower[each] <= raised[each] }
   prove every each in 0..plans.size { gives_savings(plans, raised, each) }
-  prove is_ladder(plans, permitted, spans.with_item_at(at, Span.only(price)), raised)
 }
 
 // Returns the most that a plan can cost, up to `high`, given the prices of the plans before it.

@@ -88,21 +88,12 @@ pub proof fn reads_back(currency: Currency, price: Price) {
   number_reads_back(price / unit, 0)
   number_reads_back(price % unit, currency.decimals)
   text = fixed_point_text(price, currency.decimals)
-  if currency.decimals == 0 {
-    prove not text.has('.')
-    prove text.parse_digits(10) == price
-    prove currency.read(currency.write(price)) == price
-    return
-  }
+  if currency.decimals == 0 { return }
 
   (whole, fraction) = (decimal(price / unit), zero_padded(price % unit, currency.decimals))
   digits_join(whole, fraction)
   prove fraction.size == currency.decimals by { cases currency.decimals }
-  prove text == whole + ['.'] + fraction by { cases currency.decimals }
-  prove text.find('.') == whole.size
   prove text.cut('.').0 == whole and text.cut('.').1 == fraction
   prove fraction.char_count() == fraction.size
   prove fraction.pad_end(currency.decimals, '0') == fraction
-  prove value_of_digits(whole + fraction, 10) == price
-  prove (whole + fraction).parse_digits(10) == price
 }

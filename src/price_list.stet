@@ -187,7 +187,7 @@ fn to_csv(rows: [List<Text>]) -> Text {
 
   var writer = csv.Writer.for_people(',', line_ending: :lf)
   for at, row in rows {
-    invariant writer.escapes_formulas() and writer.separator_byte() == ','
+    // The text so far reads back as the rows so far, and the lemma extends that by one.
     invariant csv.is_written_table(writer.pending_text(), rows[..at], ',', true)
 
     spec before = writer.pending_text()

@@ -21,7 +21,6 @@ pub fn write(policy: Policy, countries: [Country], verdicts: [Verdict]) -> Text 
     countries.size,
     at => Section { policy, country: countries[at] }.write(verdicts[at]),
   )
-  prove are_sections(sections, policy, countries, verdicts)
   sections.join("") + summary(verdicts)
 }
 

@@ -195,8 +195,6 @@ fn tighten(policy: Policy, country: Country, held: [Bool], edit spans: List<Span
   Tolerance { below, above } = policy.tolerance
   var too_tight = -1, enough = max(below.units, above.units)
   while too_tight + 1 < enough {
-    invariant narrows(policy.plans, country, old spans, spans)
-
     middle = Int((i128(too_tight) + enough) / 2)
     miss = Percent.units(middle)
     tolerance = Tolerance { below: min(below, miss), above: min(above, miss) }

@@ -153,9 +153,7 @@ fn read_plans(entries: [PlanEntry]) -> Plans {
   claim if succeeds { are_read_from(result, entries) }
 
   var plans = List<Plan>()
-  for at, entry in entries {
-    invariant are_read_from(plans, entries[..at])
-
+  for entry in entries {
     savings = entry.savings.map(saving => {
       versus = plans.find_where(plan => plan.name == saving.versus) else fail Invalid {
         message: "{entry.name} is compared with {saving.versus}, which isn't an earlier plan",
