@@ -1,5 +1,6 @@
 import ./fixtures { duty_free, three_plans, within_ten_percent }
 import ./ladder { Plans }
+import ./savings { Saving }
 
 fn report_on(plans: Plans, current: [Price?] = [none, none, none]) -> Text {
   (policy, country) = (within_ten_percent(plans), duty_free(1))
@@ -50,4 +51,19 @@ test "a saving that's out of reach is shown with the best that's possible" {
       At best, yearly at 49.99 saves 24% against 12 × monthly at 5.49
     """
   expect report_on(three_plans(5, 90, 9)).contains("yearly at 81.49 saves nothing against")
+}
+
+test "a saving that's only out of reach because of another is shown with it" {
+  // Yearly could be 56.99, which would let family save 30%, but for its own saving.
+  family = Plan {
+    name: "family",
+    target: 88,
+    savings: [Saving { percent: 25, times: 2, versus: 1 }],
+  }
+
+  expect report_on(three_plans(5.5, 52, 9)[..2] + [family]).trim() == """
+    Freeport (EUR)
+      NO PRICES: within the tolerance, family can't save 25% while yearly saves 30% against 12 × monthly
+      At best, family at 79.49 saves 20% against 2 × yearly at 49.99
+    """
 }
