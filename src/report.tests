@@ -1,5 +1,6 @@
 import ./fixtures { duty_free, three_plans, within_ten_percent }
 import ./ladder { Plans }
+import ./model { Case }
 import ./savings { Saving }
 
 fn report_on(plans: Plans, current: [Price?] = [none, none, none]) -> Text {
@@ -66,4 +67,34 @@ test "a saving that's only out of reach because of another is shown with it" {
       NO PRICES: within the tolerance, family can't save 25% while yearly saves 30% against 12 × monthly
       At best, family at 79.49 saves 20% against 2 × yearly at 49.99
     """
+}
+
+// A saving, and the name of the plan that advertises it.
+data Advertised { plan: Text, saving: Saving }
+
+fn Case.can_give(self, wanted: [Advertised]) -> Bool {
+  plans = @policy.plans.map(plan => Plan {
+    ..plan,
+    savings: wanted.filter(one => one.plan == plan.name).map(one => one.saving),
+  })
+
+  Case { ..self, policy: Policy { ..@policy, plans } }.best([none, none, none]) is not none
+}
+
+fn Advertised.is_named_in(self, line: Str) -> Bool {
+  ["can't save", "saves"].any(verb => line.contains(" {@plan} {verb} {@saving.percent}%"))
+}
+
+test "the savings that NO PRICES names can't all be given, and any fewer can" (seed: u64) {
+  case = model.generate(seed)
+  Case { policy, country, .. } = case
+  verdict = Verdict.of(policy, country, [none, none, none])
+  if verdict is :priced(_) { return }
+
+  section = Section { policy, country }.write(verdict)
+  named = policy.plans
+    .flat_map(plan => plan.savings.map(saving => Advertised { plan: plan.name, saving }))
+    .filter(one => one.is_named_in(section.lines()[1]))
+  expect not case.can_give(named)
+  for dropped in named { expect case.can_give(named.filter(one => one != dropped)) }
 }
