@@ -31,6 +31,8 @@ SPEC.md is a brief, so these were decided without the owner.
   whole percent from 1 to 99. Other percentages and targets have up to four decimals.
 - A reason for a change is a constraint that the old price would break beside the other plans' new
   prices. A missed saving is only given if the old price has no fault of its own.
+- Where savings leave a country without prices, the report names just those that can't be given
+  together. If there are several such conflicts, it gives the one among the earliest plans.
 - Decimals are ISO 4217's, and a code that it doesn't list gets two. Where a store wants whole
   amounts, as for HUF or IDR, use endings with no point.
 - A price is above zero, and has at most fifteen digits, counting its decimals.

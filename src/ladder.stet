@@ -94,6 +94,38 @@ pub fn exists(plans: Plans, permitted: [Ending], spans: [Span]) -> Bool {
   highest(plans, permitted, spans).size == plans.size
 }
 
+// Given plans that have no ladder, drops each saving that isn't needed to rule one out. Later ones
+// are dropped first, so of several conflicts it leaves the earliest.
+pub fn in_conflict(plans: Plans, permitted: [Ending], spans: [Span]) -> Plans {
+  proved require spans.size == plans.size, not has_ladder(plans, permitted, spans)
+
+  claim result.size == plans.size and not has_ladder(result, permitted, spans)
+
+  var left: Plans = plans
+  for at, plan in reverse plans {
+    invariant left.size == plans.size and not has_ladder(left, permitted, spans)
+
+    for saving in reverse plan.savings {
+      invariant left.size == plans.size and not has_ladder(left, permitted, spans)
+
+      fewer = without(left, at, saving)
+      if not exists(fewer, permitted, spans) { left = fewer }
+    }
+  }
+
+  left
+}
+
+fn without(plans: Plans, at: Size, dropped: Saving) -> Plans {
+  proved require at < plans.size
+
+  claim result.size == plans.size
+
+  var fewer: List<Plan> = plans
+  fewer[at].savings = plans[at].savings.filter(saving => saving != dropped)
+  fewer
+}
+
 // If a plan can have some price, it can have any permitted one from there up to its highest.
 pub proof fn can_raise(
   plans: Plans,

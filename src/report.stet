@@ -94,14 +94,23 @@ fn Section.unpriced(self, obstacle: Obstacle) -> Text {
       nearest = neighbors.map(quote => "{@local(quote.price)} would keep {@home(quote.kept)}")
       @under_heading(["NO PRICES: no permitted price for {plan.name} keeps {wanted}"] + nearest)
     }
-    :no_saving(saving, lowest, highest) => {
+    :no_saving(saving, lowest, highest, earlier) => {
       best = Shortfall { plan: obstacle.plan, saving, price: lowest, versus_price: highest }
       @under_heading([
-        "NO PRICES: within the tolerance, {plan.name} can't save {saving.percent}%",
+        "NO PRICES: within the tolerance, {plan.name} can't save {saving.percent}%{provisos(earlier)}",
         "At best, {@comparison(best)}",
       ])
     }
   }
+}
+
+// Words the savings of these plans as the end of a sentence, which is empty if they have none.
+fn provisos(plans: [Plan]) -> Text {
+  clauses = plans.flat_map(plan => plan.savings.map(saving => {
+    "{plan.name} saves {saving.percent}% against {saving.times} × {plans[saving.versus].name}"
+  }))
+
+  if clauses.is_empty() { "" } else { " while {clauses.join(" and ")}" }
 }
 
 fn Section.under_heading(self, lines: [Text]) -> Text {

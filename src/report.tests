@@ -69,6 +69,20 @@ test "a saving that's only out of reach because of another is shown with it" {
     """
 }
 
+test "a saving that's out of reach by itself is shown alone, at its own best" {
+  family = Plan {
+    name: "family",
+    target: 110,
+    savings: [Saving { percent: 25, times: 2, versus: 1 }],
+  }
+
+  expect report_on(three_plans(5.5, 52, 9)[..2] + [family]).trim() == """
+    Freeport (EUR)
+      NO PRICES: within the tolerance, family can't save 25%
+      At best, family at 99.49 saves 12% against 2 × yearly at 56.99
+    """
+}
+
 // A saving, and the name of the plan that advertises it.
 data Advertised { plan: Text, saving: Saving }
 

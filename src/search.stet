@@ -14,8 +14,9 @@ pub data Obstacle { plan: Size, cause: Cause }
 pub type Cause =
   // The band falls between two permitted prices, or beyond them all.
   | no_candidate(neighbors: List<Quote>)
-  // Even the plan's lowest candidate saves too little against the other plan's highest.
-  | no_saving(saving: Saving, lowest: Price, versus_highest: Price)
+  // Even the plan's lowest candidate saves too little against the other plan's highest. That may be
+  // held down by savings too, so `earlier` is the plans before this one, with just those savings.
+  | no_saving(saving: Saving, lowest: Price, versus_highest: Price, earlier: List<Plan>)
 
 // Whether a current price only goes if no prices that meet the constraints have it, together with
 // the earlier plans' that stay.
@@ -98,9 +99,8 @@ fn candidate_spans(policy: Policy, country: Country) -> List<Span> {
     meets_all(policy, country, prices) == is_ladder(policy.plans, country.endings, spans, prices)
   }
 
-  priced = ladder.highest(policy.plans, country.endings, spans)
-  if policy.plans.get(priced.size) is some(stuck) {
-    fail Obstacle { plan: priced.size, cause: missed_saving(stuck, spans[priced.size].low, priced) }
+  if not ladder.exists(policy.plans, country.endings, spans) {
+    fail missed_saving(ladder.in_conflict(policy.plans, country.endings, spans), country, spans)
   }
 
   spans
@@ -114,13 +114,19 @@ fn neighbors(country: Country, band: Band) -> List<Quote> {
   [under, over].filter_map(neighbor => country.quote(try neighbor))
 }
 
-fn missed_saving(plan: Plan, lowest: Price, earlier: [Price]) -> Cause {
-  proved require every saving in plan.savings { saving.versus < earlier.size }
-  proved require not saves_against(plan, earlier, lowest)
+fn missed_saving(plans: Plans, country: Country, spans: [Span]) -> Obstacle {
+  proved require spans.size == plans.size, not has_ladder(plans, country.endings, spans)
+  proved require every span in spans { country.allows(span, span.low) }
 
-  saving = plan.savings.first_where(saving => saving.ceiling(earlier[saving.versus]) < lowest)
+  highest = ladder.highest(plans, country.endings, spans)
+  stuck = highest.size
+  lowest = spans[stuck].low
+  saving = plans[stuck].savings.first_where(one => one.ceiling(highest[one.versus]) < lowest)
     else panic("only a saving can rule out a plan's lowest candidate")
-  :no_saving(saving, lowest, earlier[saving.versus])
+  Obstacle {
+    plan: stuck,
+    cause: :no_saving(saving, lowest, highest[saving.versus], plans[..stuck]),
+  }
 }
 
 // Whether each span is inside the one that it was, and they still leave a ladder.

@@ -26,7 +26,7 @@ test "a saving that the bands can't give is an obstacle" {
   policy = within_ten_percent(three_plans(5, 55, 9))
   expect best_ladder(policy, duty_free(1), unlisted) fails Obstacle {
     plan: 1,
-    cause: :no_saving(_, 4999, 549),
+    cause: :no_saving(_, 4999, 549, [Plan { savings: [], .. }]),
   }
 }
 
