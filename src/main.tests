@@ -54,6 +54,14 @@ test "a mistake in a file is reported with the file's name" with scenarios {
   })
 }
 
+test "a rate that no country uses can't stop the run" with scenarios {
+  rows = each("BTC,0.00001023456789", "RUB,N/A", "RUB,", "RUB,0", "CNY,7.1\nCNY,7.2")
+  with_tool(() => {
+    write_file("rates", "currency,rate\n{rows}\nJPY,150\n")
+    expect run_command("setup rates") == CommandResult { stdout: first_report }
+  })
+}
+
 fn run_with_current(rows: Str) -> CommandResult {
   write_file("current", "country,plan,currency,price\n{rows}\n")
   run_command("setup rates --current current")
