@@ -1,4 +1,6 @@
 // These tests run the real main, and the real Python, on a simulated machine.
+import csv
+import json
 import server/scenarios { CommandResult, check_all_or_nothing, read_file, run_command, write_file }
 import ./fixtures { setup_text }
 
@@ -58,6 +60,26 @@ test "a rate that no country uses can't stop the run" with scenarios {
   rows = each("BTC,0.00001023456789", "RUB,N/A", "RUB,", "RUB,0", "CNY,7.1\nCNY,7.2")
   with_tool(() => {
     write_file("rates", "currency,rate\n{rows}\nJPY,150\n")
+    expect run_command("setup rates") == CommandResult { stdout: first_report }
+  })
+}
+
+type Unused = btc | cny | rub
+
+test "rates and endings that no country uses have no effect, whatever they say" (
+  rates: List<(Unused, Text)>,
+  endings: List<Text>,
+  position: Size,
+) with scenarios {
+  var rows: List<List<Text>> = rates.map(((code, rate)) => [code.name.upper_ascii(), rate])
+  rows.insert(position % (rows.size + 1), ["JPY", "150"])
+  var table = csv.Writer.for_programs(',')
+  table.write_row(["currency", "rate"])
+  for row in rows { table.write_row(row) }
+
+  with_tool(() => {
+    write_file("rates", table.take_text())
+    write_file("setup", setup_text.replace(`"USD":`, `"RUB": ` + json.encode(endings) + `, "USD":`))
     expect run_command("setup rates") == CommandResult { stdout: first_report }
   })
 }
