@@ -71,7 +71,8 @@ fn read_inputs(options: Options) -> Inputs {
   }
 
   given = load(options.setup, text => setup.read(text))
-  todays_rates = load(options.rates, text => rates.read(text, given.policy.home))
+  todays_rates =
+    load(options.rates, text => rates.read(text, given.policy.home, given.currency_codes()))
   countries = given.countries(todays_rates) catch e {
     fail bad_input("{options.setup}: {e.message}")
   }

@@ -7,11 +7,13 @@ import ./proceeds { Rate }
 data Row { currency: Text, rate: Rate }
 Row is csv.Csv
 
-// Returns the rates by currency code. They always include the home currency's.
-pub fn read(text: Str, home: Currency) -> Map<Text, Rate> {
-  rows = csv.decode<Row>(text, ',', csv.RecordOptions { trim_cells: true }) catch e {
-    fail Invalid { message: "{e}" }
-  }
+// A row whose rate hasn't been read.
+data Label { currency: Text }
+Label is csv.Csv
+
+// Returns the rates of the currencies in use, by code. They always include the home currency's.
+pub fn read(text: Str, home: Currency, in_use: [Str]) -> Map<Text, Rate> {
+  rows = rows_for(in_use + [home.code[..]], text) catch e { fail Invalid { message: "{e}" } }
 
   var rates = Map<Text, Rate>()
   for row in rows {
@@ -25,4 +27,15 @@ pub fn read(text: Str, home: Currency) -> Map<Text, Rate> {
   }
 
   rates
+}
+
+// Other rows' rates aren't read, since a downloaded table may have anything there, such as N/A.
+fn rows_for(codes: [Str], text: Str) -> List<Row> {
+  options = csv.RecordOptions { trim_cells: true }
+  var table = csv.named_reader(text, ','), rows = List<Row>()
+  while table.next() {
+    if codes.has(table.decode<Label>(options).currency) { rows.push(table.decode<Row>(options)) }
+  }
+
+  rows
 }

@@ -1,12 +1,12 @@
 import ./fixtures { currency }
 
 fn refusal(rows: Str) -> Text? {
-  _ = read("currency,rate\n{rows}", currency("USD")) catch e { return e.message }
+  _ = read("currency,rate\n{rows}", currency("USD"), ["EUR"]) catch e { return e.message }
   none
 }
 
 test "the home currency needs no row" {
-  rates = read("currency,rate\nEUR, 0.92\n", currency("USD"))
+  rates = read("currency,rate\nEUR, 0.92\n", currency("USD"), ["EUR"])
   expect rates.size == 2 and rates.get("EUR") == 0.92 and rates.get("USD") == 1
   expect refusal("USD,1.00") is none
 }
@@ -17,4 +17,12 @@ test "mistakes are refused" {
   expect refusal(each("EUR,0", "EUR,-1", "EUR,", "EUR,NaN", "EUR,0,92", "EUR,0.12345678901"))
       is some(message)
     and message.contains("line 2")
+}
+
+test "columns are found by name, however a spreadsheet has saved them" {
+  text = "\u{feff}date, rate ,currency\r\n,,\r\ntoday, 0.92 , EUR \r\n"
+  expect read(text, currency("USD"), ["EUR"]).get("EUR") == 0.92
+  expect read(each("code,rate\nEUR,1", "currency,price\nEUR,1"), currency("USD"), [
+    "EUR",
+  ]) fails Invalid { .. }
 }

@@ -68,6 +68,10 @@ pub fn read(text: Str) -> Setup {
   Setup { policy, file }
 }
 
+pub fn Setup.currency_codes(self) -> List<Str> {
+  @file.countries.map(country => country.currency[..])
+}
+
 // Whether these are all of the setup's countries, each with its own currency and its endings.
 pub spec fn Setup.has_countries(self, countries: [Country]) -> Bool {
   countries.size == @file.countries.size and every at, entry in @file.countries {

@@ -3,7 +3,7 @@ import ./rates
 
 fn countries_in(text: Str) -> List<Country> {
   setup = read(text)
-  setup.countries(rates.read("currency,rate\nJPY,150\n", setup.policy.home))
+  setup.countries(rates.read("currency,rate\nJPY,150\n", setup.policy.home, setup.currency_codes()))
 }
 
 // Returns the message for the setup with this edit.
