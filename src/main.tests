@@ -117,6 +117,13 @@ test "current prices are found in a list that a spreadsheet has rearranged" with
   })
 }
 
+test "a spreadsheet's blank row in the current list is passed over" with scenarios {
+  with_tool(() => {
+    ran = run_with_current("Japan,yearly,JPY,7800\n,,,\nJapan,monthly,JPY,1080")
+    expect ran.stdout.ends_with("Countries: 1 unchanged, 1 with new prices, 0 with no prices\n")
+  })
+}
+
 test "a current list that can't be read isn't taken for an empty one" with scenarios {
   contents: Str? = each(none, "", "country,plan,price\n", "country,plan,currency,price\nJapan,mon")
   with_tool(() => {
