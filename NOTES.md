@@ -40,6 +40,7 @@ SPEC.md is a brief, so these were decided without the owner.
 - Nothing makes one plan cost more than another, apart from their targets and the tolerance.
 - A current price is refused, and not skipped, if its country or plan isn't in the setup, if it's
   repeated, if it's in another currency, or if it has too many decimals. Delete its row to start afresh.
+  A row with no country, plan, currency or price at all is passed over.
 - The home currency needs no rate, and any that it has must be 1. Rates and endings that no country
   uses have no effect, whatever they say, so long as the files are well-formed CSV and JSON.
 - `--out` replaces its file whole or not at all, and can't name the setup or the rates.

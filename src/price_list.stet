@@ -11,6 +11,9 @@ import ./verdict { Verdict }
 data Row { country: Text, plan: Text, currency: Text, price: Text }
 Row is csv.Csv
 
+// What's read from a spreadsheet's empty row, or one that only has notes in other columns.
+const blank = Row { country: "", plan: "", currency: "", price: "" }
+
 // The prices that are on sale now, by the names of their country and plan.
 pub type Current { prices: Map<(Text, Text), Price> }
 
@@ -27,12 +30,13 @@ pub spec fn Current.is_empty(self) -> Bool {
 // Whether these are all of the rows' prices and no others, each for its own country and plan.
 spec fn Current.has_just(self, rows: [Row], countries: [Country]) -> Bool {
   (every row in rows {
-    @price_of(row.country, row.plan) is some(price) and row.gives(price, countries)
+    row == blank
+      or (@price_of(row.country, row.plan) is some(price) and row.gives(price, countries))
   })
     and every country: Text {
       every plan: Text {
         @price_of(country, plan) is none
-          or any row in rows { row.country == country and row.plan == plan }
+          or any row in rows { row != blank and row.country == country and row.plan == plan }
       }
     }
 }
@@ -57,6 +61,7 @@ pub fn Current.read(text: Str, plans: [Plan], countries: [Country]) -> Current {
   for at, row in rows {
     invariant current.has_just(rows[..at], countries)
 
+    if row == blank { continue }
     price = row.read_price(plans, countries)
     if current.prices.has((row.country, row.plan)) { fail row.invalid("it has two prices") }
     current.prices[(row.country, row.plan)] = price
