@@ -11,6 +11,21 @@ SPEC.md is a brief, so these were decided without the owner.
 - **What if no prices meet her constraints in a country?** No constraint is bent. The report says
   what's in the way, and no price list is saved, since it would lack that country.
 - **Is the store's fee taken before or after tax?** It's taken from the price without its tax.
+- **Should `--out` replace a list that wasn't given as `--current`?** It does, so forgetting
+  `--current` reprices every country as "new" and loses the old list. It could refuse instead.
+- **Should a current list that lacks some rows be trusted?** It is, so one that was cut short gets new
+  prices for the rest, marked "new" and with no reason. New plans could need an option instead.
+- **Should her own columns survive `--out`?** They don't: saving over a list that has a column of
+  notes drops it without a word. They could be carried over, or the save refused.
+- **Must a family plan cost more than a monthly one?** No. With targets of 5 and 6 and a tolerance of
+  20%, monthly at 5.99 and family at 4.99 both stay. An order could be a fourth constraint.
+- **Does a saving count tax that's added at checkout?** No, it compares the listed prices. 45.00
+  against 12 × 5.00 claims 25%, which is 24.97% once 8.25% is added to each and rounded.
+- **Should a code that ISO 4217 doesn't list be refused?** It gets two decimals, so YEN in place of
+  JPY, in both files, can give a price of 749.99.
+- **Does 80 yen end in "080"?** It's taken to, so that ending can't be used to mean 1080 and up.
+- **Will she open the list in Excel?** It's UTF-8 with no byte-order mark, which suits other programs,
+  but Excel may then garble "×" and "Türkiye".
 
 ## Rules that must always hold
 1. Every price has one of the endings that I permit.
@@ -33,11 +48,9 @@ SPEC.md is a brief, so these were decided without the owner.
   prices. A missed saving is only given if the old price has no fault of its own.
 - Where savings leave a country without prices, the report names just those that can't be given
   together. If there are several such conflicts, it gives the one among the earliest plans.
-- Decimals are ISO 4217's, and a code that it doesn't list gets two. Where a store wants whole
-  amounts, as for HUF or IDR, use endings with no point.
+- Decimals are ISO 4217's. Where a store wants whole amounts, as for HUF or IDR, use endings with no
+  point.
 - A price is above zero, and has at most fifteen digits, counting its decimals.
-- An ending's leading zeros match a shorter price, so "080" permits 80 yen as well as 1080.
-- Nothing makes one plan cost more than another, apart from their targets and the tolerance.
 - A current price is refused, and not skipped, if its country or plan isn't in the setup, if it's
   repeated, if it's in another currency, or if it has too many decimals. Delete its row to start afresh.
   A row with no country, plan, currency or price at all is passed over.

@@ -66,13 +66,14 @@ one that:
 3. then is nearest the target for each plan in turn, taking the cheaper price in a tie.
 
 A price that has to change goes back toward its target, and not just inside the tolerance, so that
-the next small swing needn't move it again.
+the next small swing needn't move it again. But it only goes as far as the savings allow, given the
+prices that stay, and that can leave it near the edge.
 
 ## What's proved, checked and tested
 **Proved** of each country's prices, for every input:
 - Every price has a permitted ending, and what you keep of it is within the tolerance.
-- A plan shows each of its own savings and no other. The percentage is the real saving, rounded down,
-  and is at least the one that you advertise.
+- A plan shows each of its own savings and no other. The percentage is the real saving between the
+  listed prices, rounded down, and is at least the one that you advertise.
 - Current prices that meet your constraints are all kept. One only changes if no set of prices that
   meets them has it, together with the earlier plans' prices that stay.
 - Every change has a reason. Each reason, with its figures, is true of the old price beside the other
@@ -103,7 +104,8 @@ any price.
 - That new prices are the nearest to their targets, as in steps 2 and 3 above. The search is compared
   with trying every combination.
 - In the report, lining up each plan's cells in columns, the explanation after NO PRICES, and the
-  totals on the last line.
+  totals on the last line. The savings that an explanation blames are checked by trying every
+  combination.
 - Error messages and exit codes, and that a crash leaves the old list or the new one.
 
 test/drift.py also audits the built program's reports and lists through a year of drifting rates.
