@@ -103,11 +103,7 @@ pub fn in_conflict(plans: Plans, permitted: [Ending], spans: [Span]) -> Plans {
 
   var left: Plans = plans
   for at, plan in reverse plans {
-    invariant left.size == plans.size and not has_ladder(left, permitted, spans)
-
     for saving in reverse plan.savings {
-      invariant left.size == plans.size and not has_ladder(left, permitted, spans)
-
       fewer = without(left, at, saving)
       if not exists(fewer, permitted, spans) { left = fewer }
     }

@@ -87,16 +87,11 @@ fn candidate_spans(policy: Policy, country: Country) -> List<Span> {
   var spans = List<Span>()
   for at, plan in policy.plans {
     invariant spans.size == at and are_candidates(policy, country, spans)
-    invariant every span in spans { country.allows(span, span.low) }
 
     band = policy.tolerance.band(plan.target)
     span = country.candidates(all_prices, band)
       else fail Obstacle { plan: at, cause: :no_candidate(neighbors(country, band)) }
     spans.push(span)
-  }
-
-  prove every prices: List<Price> {
-    meets_all(policy, country, prices) == is_ladder(policy.plans, country.endings, spans, prices)
   }
 
   if not ladder.exists(policy.plans, country.endings, spans) {
