@@ -83,6 +83,17 @@ test "a saving that's out of reach by itself is shown alone, at its own best" {
     """
 }
 
+test "a longer chain of savings is shown in full" {
+  plans = three_plans(5.5, 52, 9)[..2] + [
+    Plan { name: "family", target: 80, savings: [Saving { percent: 25, times: 2, versus: 1 }] },
+    Plan { name: "team", target: 155, savings: [Saving { percent: 10, times: 2, versus: 2 }] },
+  ]
+  expect report_on(plans, [none, none, none, none]).contains(
+    "team can't save 10% while yearly saves 30% against 12 × monthly"
+      + " and family saves 25% against 2 × yearly\n"
+  )
+}
+
 // A saving, and the name of the plan that advertises it.
 data Advertised { plan: Text, saving: Saving }
 
