@@ -207,3 +207,60 @@ test "whatever fails, the list is the old one or the new one" with scenarios {
     check_all_or_nothing(update)
   })
 }
+
+const japan_setup = `
+  {
+    "home_currency": "USD",
+    "store_fee_percent": 15,
+    "tolerance": {"below_percent": 8, "above_percent": 12},
+    "plans": [
+      {"name": "monthly", "keep": 4.25},
+      {"name": "yearly", "keep": 34, "savings": [{"percent": 30, "times": 12, "versus": "monthly"}]},
+      {"name": "family", "keep": 7.65, "savings": [{"percent": 50, "times": 4, "versus": "monthly"}]}
+    ],
+    "endings": {"JPY": ["00", "80"]},
+    "countries": [{"name": "Japan", "currency": "JPY", "tax_percent": 10}]
+  }
+  `
+
+// At 155 yen these meet the constraints, though none is the price that a fresh start would get.
+const japan_list = """
+  country,plan,currency,price
+  Japan,monthly,JPY,800
+  Japan,yearly,JPY,6600
+  Japan,family,JPY,1480
+
+  """
+
+const japan_report = """
+  Japan (JPY)
+    monthly   800  keeps   3.9870 USD  unchanged
+    yearly   6600  keeps  32.9032 USD  unchanged
+    family   1480  keeps   7.3741 USD  unchanged
+    Claim for yearly: Save 31% compared with 12 × monthly
+    Claim for family: Save 53% compared with 4 × monthly
+
+  Countries: 1 unchanged, 0 with new prices, 0 with no prices
+
+  """
+
+fn in_japan(list: Str, scene: fn()) {
+  files: [(Str, [u8])] = [
+    ("setup", japan_setup),
+    ("rates", "currency,rate\nJPY,155\n"),
+    ("list", list),
+  ]
+  scenarios.run(main, autostart: false, files: files, scene)
+}
+
+fn needs_current(name: Str) -> CommandResult {
+  refused("--out would overwrite {name}: give it as --current, or delete it to start afresh")
+}
+
+test "forgetting --current doesn't replace the list on sale" with scenarios {
+  in_japan(japan_list, () => {
+    expect run_command("setup rates --out list") == needs_current("list")
+    expect read_file("list") == japan_list
+    expect run_command(update) == CommandResult { stdout: japan_report }
+  })
+}
