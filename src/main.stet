@@ -25,6 +25,7 @@ Options is cli.Cli {
 
 // All that's ever saved is a whole price list, with the right verdicts for her files.
 claim never uses files except [files.read, io.save]
+claim never uses io.save except [run]
 
 claim before io.save(_, text, _) {
   last read_inputs returned inputs
@@ -139,6 +140,10 @@ fn publish(policy: Policy, countries: [Country], verdicts: [Verdict], out: Path?
   }
 }
 
+spec fn has_contents(found: io.Stat?) -> Bool {
+  found is some(stat) and stat.kind is :file and stat.size > 0
+}
+
 fn run(options: Options) {
   // It prints one report, of the same verdicts as the list's.
   claim read_inputs.calls.size <= 1 and decide_all.calls.size <= 1
@@ -157,6 +162,11 @@ fn run(options: Options) {
   }
 
   claim before io.save(path, _, _) { options.out is some(file) and path == file.path() }
+
+  // Without a current list, it never saves over a file that has anything in it.
+  claim before io.save(path, _, _) {
+    last io.stat(path) returned found and if has_contents(found) { options.current is not none }
+  }
 
   refuse_to_overwrite_inputs(options)
   inputs = read_inputs(options)

@@ -1,7 +1,10 @@
 // These tests run the real main, and the real Python, on a simulated machine.
 import csv
+import file_details
 import json
-import server/scenarios { CommandResult, check_all_or_nothing, read_file, run_command, write_file }
+import server/scenarios {
+  CommandResult, check_all_or_nothing, read_file, read_file_bytes, run_command, write_file,
+}
 import ./fixtures { setup_text }
 
 fn with_tool(scene: fn()) {
@@ -262,5 +265,35 @@ test "forgetting --current doesn't replace the list on sale" with scenarios {
     expect run_command("setup rates --out list") == needs_current("list")
     expect read_file("list") == japan_list
     expect run_command(update) == CommandResult { stdout: japan_report }
+  })
+}
+
+type Route = same_name | dotted | absolute | symbolic_link | hard_link
+
+// Returns a name that leads to the file "list".
+fn Route.make(self) -> Text {
+  host = scenarios.main_host()
+  match self {
+    :same_name => return "list"
+    :dotted => return "./list"
+    :absolute => return "/here/list"
+    :symbolic_link => host.run_function(() => file_details.make_symlink("list", "link"))
+    :hard_link => host.run_function(() => file_details.make_hard_link("list", "link"))
+  }
+
+  "link"
+}
+
+test "without --current, a file is only saved over if it's empty" (contents: List<u8>, route: Route)
+    with scenarios {
+  with_tool(() => {
+    write_file("list", contents)
+    out = route.make()
+    ran = run_command("setup rates --out {out}")
+    if contents.is_empty() {
+      expect ran == CommandResult { stdout: first_report } and read_file(out) == first_list
+    } else {
+      expect ran == needs_current(out) and read_file_bytes(out) == contents
+    }
   })
 }
