@@ -11,8 +11,6 @@ SPEC.md is a brief, so these were decided without the owner.
 - **What if no prices meet her constraints in a country?** No constraint is bent. The report says
   what's in the way, and no price list is saved, since it would lack that country.
 - **Is the store's fee taken before or after tax?** It's taken from the price without its tax.
-- **Should `--out` replace a list that wasn't given as `--current`?** It does, so forgetting
-  `--current` reprices every country as "new" and loses the old list. It could refuse instead.
 - **Should a current list that lacks some rows be trusted?** It is, so one that was cut short gets new
   prices for the rest, marked "new" and with no reason. New plans could need an option instead.
 - **Should her own columns survive `--out`?** They don't: saving over a list that has a column of
@@ -38,6 +36,7 @@ SPEC.md is a brief, so these were decided without the owner.
 7. A country is left without prices only if no set of prices meets my constraints.
 8. The report and the saved list give the same prices and claims, each under its own country and
    plan, and a saved list has every plan in every country.
+9. If I give no current list, a file with anything in it is never replaced.
 
 ## Other rules
 - A sale's tax and fee are each rounded half up to the currency's smallest unit. What's kept is

@@ -25,13 +25,15 @@ It prints each country's prices, the savings that it can display, and the reason
       Claim for family: Save 57% compared with 4 × monthly
       Why monthly changed: 800 keeps 3.8625 USD, under the minimum of 3.9100 USD
 
-Nothing is saved without `--out`, which may name the current list.
+Nothing is saved without `--out`, which may name the current list. Without `--current`, it's refused
+if it leads to a file that has anything in it. Give that file as `--current`, or delete it to start
+afresh.
 
 | Exit code | Meaning |
 |-|-|
 | 0 | Every country has prices. |
 | 1 | In some country no prices meet your constraints. The report says why, and nothing is saved. |
-| 2 | An option or a file is wrong. |
+| 2 | An option or a file is wrong, or `--out` is refused. There's no report, and no file is changed. |
 | 3 | The report or the price list couldn't be written. |
 
 ## Your files

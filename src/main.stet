@@ -109,6 +109,17 @@ fn refuse_to_overwrite_inputs(options: Options) {
   }
 }
 
+fn refuse_to_lose_list(options: Options) {
+  out = options.out else return
+  found = io.stat(out.path()) catch e { fail bad_input("{e.unquoted()}") }
+  some(io.Stat { kind: :file, size, .. }) = found else return
+  if size > 0 and options.current is none {
+    fail bad_input(
+      "--out would overwrite {out}: give it as --current, or delete it to start afresh"
+    )
+  }
+}
+
 fn publish(policy: Policy, countries: [Country], verdicts: [Verdict], out: Path?) {
   proved require verdicts.size == countries.size
 
@@ -170,7 +181,12 @@ fn run(options: Options) {
 
   refuse_to_overwrite_inputs(options)
   inputs = read_inputs(options)
-  publish(inputs.policy, inputs.countries, decide_all(inputs), options.out?.path())
+  verdicts = decide_all(inputs)
+
+  // This comes after the search, so that it sees a file that was saved in the meantime. It can't
+  // come after the report, which may be going to the same place, as with --out /dev/stdout.
+  refuse_to_lose_list(options)
+  publish(inputs.policy, inputs.countries, verdicts, options.out?.path())
 }
 
 fn main() -> u8 {

@@ -2,9 +2,7 @@
 import csv
 import file_details
 import json
-import server/scenarios {
-  CommandResult, check_all_or_nothing, read_file, read_file_bytes, run_command, write_file,
-}
+import server/scenarios { CommandResult, check_all_or_nothing, read_file, run_command, write_file }
 import ./fixtures { setup_text }
 
 fn with_tool(scene: fn()) {
@@ -270,8 +268,8 @@ test "forgetting --current doesn't replace the list on sale" with scenarios {
 
 type Route = same_name | dotted | absolute | symbolic_link | hard_link
 
-// Returns a name that leads to the file "list".
-fn Route.make(self) -> Text {
+// Returns a path that leads to the file "list".
+fn Route.make(self) -> Path {
   host = scenarios.main_host()
   match self {
     :same_name => return "list"
@@ -284,16 +282,25 @@ fn Route.make(self) -> Text {
   "link"
 }
 
+// Unlike read_file, this follows links.
+fn read_through(path: Path) -> List<u8> { scenarios.main_host().run_function(() => io.read(path)) }
+
 test "without --current, a file is only saved over if it's empty" (contents: List<u8>, route: Route)
     with scenarios {
   with_tool(() => {
     write_file("list", contents)
     out = route.make()
-    ran = run_command("setup rates --out {out}")
+    ran = run_command("setup rates --out {out.display()}")
     if contents.is_empty() {
-      expect ran == CommandResult { stdout: first_report } and read_file(out) == first_list
+      expect ran == CommandResult { stdout: first_report } and read_through(out) == first_list.bytes
     } else {
-      expect ran == needs_current(out) and read_file_bytes(out) == contents
+      expect ran == needs_current(out.display()) and read_through(out) == contents
     }
+  })
+}
+
+test "a device isn't taken for a list" with scenarios {
+  with_tool(() => {
+    expect run_command("setup rates --out /dev/null") == CommandResult { stdout: first_report }
   })
 }
