@@ -245,6 +245,14 @@ const japan_report = """
 
   """
 
+const japan_saved = """
+  country,plan,currency,price,claims
+  Japan,monthly,JPY,800,
+  Japan,yearly,JPY,6600,Save 31% compared with 12 × monthly
+  Japan,family,JPY,1480,Save 53% compared with 4 × monthly
+
+  """
+
 fn in_japan(list: Str, scene: fn()) {
   files: [(Str, [u8])] = [
     ("setup", japan_setup),
@@ -302,5 +310,29 @@ test "without --current, a file is only saved over if it's empty" (contents: Lis
 test "a device isn't taken for a list" with scenarios {
   with_tool(() => {
     expect run_command("setup rates --out /dev/null") == CommandResult { stdout: first_report }
+  })
+}
+
+fn would_drop(column: Str, name: Str) -> CommandResult {
+  refused("--out would drop column {column} from {name}: save under another name")
+}
+
+test "saving doesn't drop a column of her own, and a draft is still replaced" with scenarios {
+  with_ids = """
+    country,plan,currency,price,claims,product_id
+    Japan,monthly,JPY,800,,app.monthly
+    Japan,yearly,JPY,6600,,app.yearly
+    Japan,family,JPY,1480,,app.family
+
+    """
+  in_japan(with_ids, () => {
+    expect run_command("setup rates --current list --out ./list")
+      == would_drop(`"product_id"`, "./list")
+    expect read_file("list") == with_ids
+
+    write_file("draft", each(japan_list, with_ids))
+    expect run_command("setup rates --current list --out draft")
+      == CommandResult { stdout: japan_report }
+    expect read_file("list") == with_ids and read_file("draft") == japan_saved
   })
 }
