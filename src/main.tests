@@ -2,6 +2,7 @@
 import csv
 import file_details
 import json
+import random
 import server/scenarios { CommandResult, check_all_or_nothing, read_file, run_command, write_file }
 import ./fixtures { setup_text }
 
@@ -334,5 +335,49 @@ test "saving doesn't drop a column of her own, and a draft is still replaced" wi
     expect run_command("setup rates --current list --out draft")
       == CommandResult { stdout: japan_report }
     expect read_file("list") == with_ids and read_file("draft") == japan_saved
+  })
+}
+
+// Row 0 has the headings, and row 4 has no price.
+type RowIndex = Int where 0 <= it <= 4
+
+// A column beyond the five, which has text in one row or in none.
+data Extra { text_at: RowIndex?, has_spaces: Bool }
+
+fn Extra.cells(self, number: Size) -> List<Text> {
+  List.filled_by(5, row => {
+    if @text_at == row { "mine, {number}" } else if @has_spaces { " ".repeat(number) } else { "" }
+  })
+}
+
+test "her list is saved over just when it has no text outside the five columns" (
+  extras: List<Extra>,
+  order: u64,
+  route: Route,
+) with scenarios {
+  var columns: List<List<Text>> = [
+    ["country", "Japan", "Japan", "Japan", ""],
+    ["plan", "monthly", "yearly", "family", ""],
+    ["currency", "JPY", "JPY", "JPY", ""],
+    ["price", "800", "6600", "1480", ""],
+    ["claims", "", "Save 30%", "", ""],
+  ]
+  for at, extra in extras { columns.push(extra.cells(at + 1)) }
+  var rng = random.new(order), table = csv.Writer.for_programs(',')
+  rng.shuffle(edit columns)
+  for row in 0..5 { table.write_row(columns.map(cells => cells[row])) }
+  list = table.take_text()
+
+  in_japan(list, () => {
+    out = route.make()
+    ran = run_command("setup rates --current list --out {out.display()}")
+    if columns.find_where(cells => cells.any(cell => cell.starts_with("mine"))) is some(at) {
+      heading = columns[at][0]
+      name = if heading.starts_with("mine") { "\"{heading}\"" } else { "{at + 1}" }
+      expect ran == would_drop(name, out.display()) and read_through(out) == list.bytes
+    } else {
+      expect ran == CommandResult { stdout: japan_report }
+        and read_through(out) == japan_saved.bytes
+    }
   })
 }

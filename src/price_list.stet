@@ -120,6 +120,19 @@ pub fn Current.prices_in(self, country: Country, plans: [Plan]) -> List<Price?> 
   plans.map(plan => @prices.get((country.name, plan.name)))
 }
 
+// Whether the text is CSV with nothing but spaces outside the price list's five columns.
+pub spec fn has_no_own_text(text: Str) -> Bool {
+  csv.rows(text, ',') returns rows and every row in rows {
+    every at, cell in row { cell.is_blank() or is_one_of_the_five(rows[0], at) }
+  }
+}
+
+spec fn is_one_of_the_five(headings: [Text], at: Int) -> Bool {
+  heading = headings.get(at) else return false
+  heading.trim() is "country" | "plan" | "currency" | "price" | "claims"
+    and every earlier in 0..at { headings[earlier].trim() != heading.trim() }
+}
+
 // Whether the text is CSV that has a row for each plan in each country, and after its heading no
 // other, with just what was decided for that plan.
 pub spec fn lists(text: [u8], policy: Policy, countries: [Country], verdicts: [Verdict]) -> Bool {
