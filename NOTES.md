@@ -13,8 +13,6 @@ SPEC.md is a brief, so these were decided without the owner.
 - **Is the store's fee taken before or after tax?** It's taken from the price without its tax.
 - **Should a current list that lacks some rows be trusted?** It is, so one that was cut short gets new
   prices for the rest, marked "new" and with no reason. New plans could need an option instead.
-- **Should her own columns survive `--out`?** They don't: saving over a list that has a column of
-  notes drops it without a word. They could be carried over, or the save refused.
 - **Must a family plan cost more than a monthly one?** No. With targets of 5 and 6 and a tolerance of
   20%, monthly at 5.99 and family at 4.99 both stay. An order could be a fourth constraint.
 - **Does a saving count tax that's added at checkout?** No, it compares the listed prices. 45.00
@@ -37,6 +35,7 @@ SPEC.md is a brief, so these were decided without the owner.
 8. The report and the saved list give the same prices and claims, each under its own country and
    plan, and a saved list has every plan in every country.
 9. If I give no current list, a file with anything in it is never replaced.
+10. Saving over my current list never drops what I wrote in columns of my own.
 
 ## Other rules
 - A sale's tax and fee are each rounded half up to the currency's smallest unit. What's kept is
@@ -56,3 +55,7 @@ SPEC.md is a brief, so these were decided without the owner.
 - The home currency needs no rate, and any that it has must be 1. Rates and endings that no country
   uses have no effect, whatever they say, so long as the files are well-formed CSV and JSON.
 - `--out` replaces its file whole or not at all, and can't name the setup or the rates.
+- Spaces around a heading are ignored, but capitals aren't, so `Claims` is a column of my own. So is
+  a second `claims`. Tabs, line breaks and no-break spaces in an empty column count as spaces.
+- A mistake in a file is reported before a refusal to save over a list. That refusal comes even if a
+  country has no prices.

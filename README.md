@@ -25,9 +25,13 @@ It prints each country's prices, the savings that it can display, and the reason
       Claim for family: Save 57% compared with 4 × monthly
       Why monthly changed: 800 keeps 3.8625 USD, under the minimum of 3.9100 USD
 
-Nothing is saved without `--out`, which may name the current list. Without `--current`, it's refused
-if it leads to a file that has anything in it. Give that file as `--current`, or delete it to start
-afresh.
+Nothing is saved without `--out`, which may name the current list. So that your list isn't lost,
+two kinds of `--out` are refused, by whatever path or link:
+- Without `--current`, a file that has anything in it. Give it as `--current`, or delete it to start
+  afresh.
+- The current list, if it has text outside the price list's five columns. Save under another name.
+
+With `--current`, any other list is taken to be your draft, and is replaced.
 
 | Exit code | Meaning |
 |-|-|
@@ -94,6 +98,9 @@ prices that stay, and that can leave it near the edge.
   same price.
 - The list is the only file that's saved. It goes where `--out` says, after the report is printed, and
   only if every country has prices.
+- Without `--current`, it isn't saved over a file that was found to have anything in it. Nor is it
+  saved over the current list if that was found to have text outside the five columns. The file is
+  looked at just before the report is printed, so a change that's made after that isn't seen.
 
 **Checked on every run:** nothing can be proved about Python, so each of its answers has to equal the
 same calculation in whole numbers. If one didn't, the program would stop before it printed or saved
@@ -108,6 +115,7 @@ any price.
 - In the report, lining up each plan's cells in columns, the explanation after NO PRICES, and the
   totals on the last line. The savings that an explanation blames are checked by trying every
   combination.
+- That an empty file, a draft and a list with only empty extra columns aren't refused.
 - Error messages and exit codes, and that a crash leaves the old list or the new one.
 
 test/drift.py also audits the built program's reports and lists through a year of drifting rates.

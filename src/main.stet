@@ -101,22 +101,32 @@ fn decide_all(inputs: Inputs) -> List<Verdict> {
   countries.map(country => Verdict.of(policy, country, current.prices_in(country, policy.plans)))
 }
 
+fn is_same_file(first: cli.File, second: cli.File) -> Bool {
+  io.is_same_file(first.path(), second.path()) catch e { fail bad_input("{e.unquoted()}") }
+}
+
 fn refuse_to_overwrite_inputs(options: Options) {
   out = options.out else return
   for file in [options.setup, options.rates] {
-    is_same = io.is_same_file(out.path(), file.path()) catch e { fail bad_input("{e.unquoted()}") }
-    if is_same { fail bad_input("--out would overwrite {file}") }
+    if is_same_file(out, file) { fail bad_input("--out would overwrite {file}") }
   }
 }
 
 fn refuse_to_lose_list(options: Options) {
   out = options.out else return
+  is_draft = options.current is some(current) and not is_same_file(out, current)
   found = io.stat(out.path()) catch e { fail bad_input("{e.unquoted()}") }
   some(io.Stat { kind: :file, size, .. }) = found else return
-  if size > 0 and options.current is none {
+  if is_draft or size == 0 { return }
+
+  if options.current is none {
     fail bad_input(
       "--out would overwrite {out}: give it as --current, or delete it to start afresh"
     )
+  }
+
+  if load(out, text => price_list.first_own_column(text)) is some(column) {
+    fail bad_input("--out would drop column {column} from {out}: save under another name")
   }
 }
 

@@ -381,3 +381,16 @@ test "her list is saved over just when it has no text outside the five columns" 
     }
   })
 }
+
+test "an empty column and the columns' order don't keep the list from being saved" with scenarios {
+  rows = [
+    "plan,country,currency,price,claims,",
+    "monthly,Japan,JPY,800,,",
+    "yearly,Japan,JPY,6600,, ",
+    "family,Japan,JPY,1480,,",
+  ]
+  in_japan(rows.join("\n") + "\n", () => {
+    expect run_command(update) == CommandResult { stdout: japan_report }
+    expect read_file("list") == japan_saved
+  })
+}

@@ -8,6 +8,8 @@ import ./money { Price }
 import ./policy { Policy }
 import ./verdict { Verdict }
 
+const saved_headings: List<Text> = ["country", "plan", "currency", "price", "claims"]
+
 data Row { country: Text, plan: Text, currency: Text, price: Text }
 Row is csv.Csv
 
@@ -133,6 +135,31 @@ spec fn is_one_of_the_five(headings: [Text], at: Int) -> Bool {
     and every earlier in 0..at { headings[earlier].trim() != heading.trim() }
 }
 
+// Names the first column whose text a saved list would lack, by its heading or else its number.
+pub fn first_own_column(text: Str) -> Text? {
+  claim if succeeds { (result is none) == has_no_own_text(text) }
+
+  rows = csv.rows(text, ',') catch e { fail Invalid { message: "{e}" } }
+  widest = try rows.max_by(row => row.size)
+  for at in 0..widest.size {
+    if is_saved(rows[0], at) { continue }
+    if rows[0].get(at) is some(heading) and not heading.is_blank() { return "\"{heading.trim()}\"" }
+
+    if rows.any(row => row.get(at) is some(cell) and not cell.is_blank()) { return "{at + 1}" }
+  }
+
+  none
+}
+
+// Of two headings that differ only by spaces, the second is her own.
+fn is_saved(headings: [Text], at: Size) -> Bool {
+  claim result == is_one_of_the_five(headings, at)
+
+  heading = headings.get(at) else return false
+  saved_headings.has(heading.trim())
+    and headings[..at].all(earlier => earlier.trim() != heading.trim())
+}
+
 // Whether the text is CSV that has a row for each plan in each country, and after its heading no
 // other, with just what was decided for that plan.
 pub spec fn lists(text: [u8], policy: Policy, countries: [Country], verdicts: [Verdict]) -> Bool {
@@ -176,7 +203,7 @@ pub fn write(policy: Policy, countries: [Country], verdicts: [Verdict]) -> Text?
   claim (result is none) == verdicts.any(verdict => verdict is :unpriced(_))
   claim if result is some(text) { lists(text, policy, countries, verdicts) }
 
-  var rows: List<List<Text>> = [["country", "plan", "currency", "price", "claims"]]
+  var rows: List<List<Text>> = [saved_headings]
   for index, country in countries {
     invariant is_table_of(rows, policy, countries[..index], verdicts)
 

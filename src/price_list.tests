@@ -36,3 +36,12 @@ test "a row that's only partly filled in is refused" {
     expect prices_from([row]) fails Invalid { .. }
   }
 }
+
+test "a byte-order mark, quotes and spaces don't make a heading her own" {
+  expect first_own_column("\u{feff}country, plan ,\"currency\",price,\tclaims\r\n") is none
+}
+
+test "a heading that's only like one of the five is her own" {
+  expect first_own_column("country,plan,currency,price,Claims\n") == `"Claims"`
+  expect first_own_column("country,plan,currency,price,claims, claims\n") == `"claims"`
+}
