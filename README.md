@@ -92,6 +92,7 @@ prices that stay, and that can leave it near the edge.
 - The current prices are just those in the rows of your file, each for its own country and plan.
 - The report has a section for each country, with the prices, amounts kept, claims and reasons that
   were decided for it, each under its own plan, or else with NO PRICES.
+- Its last line counts each country once, and as unchanged only if all of its prices are.
 - A saved list has one row for each plan in each country, and no others, with the same prices and
   claims as the report.
 - A price is written with exactly its currency's number of decimals, and that text reads back as the
@@ -112,9 +113,8 @@ any price.
   many decimals each currency has.
 - That new prices are the nearest to their targets, as in steps 2 and 3 above. The search is compared
   with trying every combination.
-- In the report, lining up each plan's cells in columns, the explanation after NO PRICES, and the
-  totals on the last line. The savings that an explanation blames are checked by trying every
-  combination.
+- In the report, lining up each plan's cells in columns, and the explanation after NO PRICES. The
+  savings that an explanation blames are checked by trying every combination.
 - That an empty file, a draft and a list with only empty extra columns aren't refused.
 - Error messages and exit codes, and that a crash leaves the old list or the new one.
 

@@ -394,3 +394,22 @@ test "an empty column and the columns' order don't keep the list from being save
     expect read_file("list") == japan_saved
   })
 }
+
+test "a country isn't counted as unchanged if one of its prices changed" with scenarios {
+  in_japan(japan_list, () => {
+    write_file("rates", "currency,rate\nJPY,160\n")
+    stdout = """
+      Japan (JPY)
+        monthly   880  keeps   4.2500 USD  was 800
+        yearly   6600  keeps  31.8750 USD  unchanged
+        family   1480  keeps   7.1437 USD  unchanged
+        Claim for yearly: Save 37% compared with 12 × monthly
+        Claim for family: Save 57% compared with 4 × monthly
+        Why monthly changed: 800 keeps 3.8625 USD, under the minimum of 3.9100 USD
+
+      Countries: 0 unchanged, 1 with new prices, 0 with no prices
+
+      """
+    expect run_command("setup rates --current list") == CommandResult { stdout }
+  })
+}

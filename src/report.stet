@@ -162,6 +162,8 @@ fn Section.home(self, kept: Kept) -> Text {
 }
 
 fn summary(verdicts: [Verdict]) -> Text {
+  claim result == summary_words(verdicts)
+
   unpriced = verdicts.count(verdict => verdict is :unpriced(_))
   unchanged = verdicts.count(
     verdict => verdict is :priced(rungs) and rungs.all(rung => rung.status is :unchanged)

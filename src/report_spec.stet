@@ -7,10 +7,22 @@ pub spec fn shows(text: [u8], policy: Policy, countries: [Country], verdicts: [V
   opaque
 
   any sections: List<Text> {
-    summary(verdicts) returns _
-      and text == sections.join("") + summary(verdicts)
+    text == sections.join("") + summary_words(verdicts)
       and are_sections(sections, policy, countries, verdicts)
   }
+}
+
+spec fn summary_words(verdicts: [Verdict]) -> [u8] {
+  opaque
+
+  unchanged = verdicts.count(verdict => verdict is :priced(_) and not has_new_price(verdict))
+  repriced = verdicts.count(verdict => has_new_price(verdict))
+  unpriced = verdicts.count(verdict => verdict is :unpriced(_))
+  "Countries: {unchanged} unchanged, {repriced} with new prices, {unpriced} with no prices\n".bytes
+}
+
+spec fn has_new_price(verdict: Verdict) -> Bool {
+  verdict is :priced(rungs) and any rung in rungs { rung.status is :added | :changed(_, _) }
 }
 
 spec fn are_sections(
