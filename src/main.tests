@@ -413,3 +413,66 @@ test "a country isn't counted as unchanged if one of its prices changed" with sc
     expect run_command("setup rates --current list") == CommandResult { stdout }
   })
 }
+
+fn write_us_setup(plans: [Str], below: Int, above: Int) {
+  write_file("rates", "currency,rate\nUSD,1\n")
+  write_file(
+    "setup",
+    """
+      \{
+        "home_currency": "USD",
+        "store_fee_percent": 15,
+        "tolerance": \{"below_percent": {below}, "above_percent": {above}},
+        "plans": [{plans.join(", ")}],
+        "endings": \{"USD": [".49", ".99"]},
+        "countries": [\{"name": "United States", "currency": "USD", "tax_percent": 0}]
+      }
+      """,
+  )
+}
+
+test "the worst miss is the smallest, even beyond the tolerance's narrower side" with scenarios {
+  plans = [
+    `{"name": "monthly", "keep": 8.5}`,
+    `{"name": "yearly", "keep": 70, "savings": [{"percent": 40, "times": 12, "versus": "monthly"}]}`,
+  ]
+  stdout = """
+    United States (USD)
+      monthly  10.49  keeps   8.9200 USD  new
+      yearly   75.49  keeps  64.1700 USD  new
+      Claim for yearly: Save 40% compared with 12 × monthly
+
+    Countries: 0 unchanged, 1 with new prices, 0 with no prices
+
+    """
+  with_tool(() => {
+    write_us_setup(plans, 20, 5)
+    write_file("empty", "")
+    expect run_command("setup rates --out empty") == CommandResult { stdout }
+  })
+}
+
+test "the worst miss is the smallest with four plans" with scenarios {
+  plans = [
+    `{"name": "monthly", "keep": 4}`,
+    `{"name": "yearly", "keep": 35, "savings": [{"percent": 30, "times": 12, "versus": "monthly"}]}`,
+    `{"name": "family", "keep": 7, "savings": [{"percent": 50, "times": 4, "versus": "monthly"}]}`,
+    `{"name": "student", "keep": 2.4}`,
+  ]
+  stdout = """
+    United States (USD)
+      monthly   4.99  keeps   4.2400 USD  new
+      yearly   40.99  keeps  34.8400 USD  new
+      family    7.99  keeps   6.7900 USD  new
+      student   2.99  keeps   2.5400 USD  new
+      Claim for yearly: Save 31% compared with 12 × monthly
+      Claim for family: Save 59% compared with 4 × monthly
+
+    Countries: 0 unchanged, 1 with new prices, 0 with no prices
+
+    """
+  with_tool(() => {
+    write_us_setup(plans, 10, 10)
+    expect run_command("setup rates --out list") == CommandResult { stdout }
+  })
+}

@@ -4,7 +4,7 @@ import random
 import ./countries { Country, Quote }
 import ./fixtures { currency, endings_in }
 import ./ladder { Amount, Plan }
-import ./money { Percent, Price }
+import ./money { Percent, Price, max_price }
 import ./policy { Policy, Tolerance }
 import ./proceeds { Proceeds, TenPlaces, Terms }
 import ./savings { Saving }
@@ -12,17 +12,19 @@ import ./savings { Saving }
 // The prices are in yen, so that an ending is just the end of a number's text.
 pub data Case { policy: Policy, country: Country, endings: List<Text> }
 
-// No tolerable price in a generated case is this high.
-const price_limit = 450
+// Any more would have too many combinations to try.
+pub type PlanCount = Int where 1 <= it <= 6
 
-pub fn generate(seed: u64) -> Case {
+pub fn generate(seed: u64, plan_count: PlanCount = 3) -> Case {
   var rng = random.new(seed)
   var plans: List<Plan> = [Plan { name: "0", target: Amount.units(2_0000 + rng.below(1_0000)) }]
-  for at in 1..3 {
-    saving = Saving { percent: 10 + rng.below(30), times: 2, versus: rng.below(at) }
+  for at in 1..plan_count {
+    // Plans after the third are cheaper ones, which have fewer candidates.
+    times = if at < 3 { 2 } else { 1 }
+    saving = Saving { percent: 10 + rng.below(30), times, versus: rng.below(at) }
 
     // The target is near the one that just gives the saving, so that the two often conflict.
-    share = 2 * (100 - saving.percent) - 20 + rng.below(40)
+    share = times * (100 - saving.percent) - 20 + rng.below(40)
     target = Amount.units(plans[saving.versus].target.units * share / 100)
     var savings: List<Saving> = [saving]
     if rng.below(3) == 0 { savings.push(Saving { percent: 45, times: 4, versus: 0 }) }
@@ -48,30 +50,34 @@ pub fn generate(seed: u64) -> Case {
 fn Case.candidates(self, at: Size) -> List<Quote> {
   target = @policy.plans[at].target.units
   var found = List<Quote>()
-  for price in 1..price_limit {
+  for price in 1..=max_price {
     if not @endings.any(ending => "{price}".ends_with(ending)) { continue }
     kept = Proceeds.kept(price, 0, @country.terms)
     gain = (kept - target) * 1_000_000
-    if -target * @policy.tolerance.below.units <= gain <= target * @policy.tolerance.above.units {
-      found.push(Quote { price, kept })
-    }
+
+    // A higher price never keeps less, as `higher_never_keeps_less` proves.
+    if gain > target * @policy.tolerance.above.units { break }
+    if gain >= -target * @policy.tolerance.below.units { found.push(Quote { price, kept }) }
   }
 
   found
 }
 
+pub fn Case.no_prices(self) -> List<Price?> { @policy.plans.map(_ => none) }
+
 // Most are candidates, though not always ones that go together. A few are missing or arbitrary.
 pub fn Case.current_prices(self, seed: u64) -> List<Price?> {
   var rng = random.new(seed)
-  List.filled_by(3, at => match rng.below(8) {
+  List.filled_by(@policy.plans.size, at => match rng.below(8) {
     0 => none
     1 => Price.of(rng.below(100))
     else => rng.choice(@candidates(at))?.price
   })
 }
 
+// The quotes may be for just the first few plans.
 fn Case.has_savings(self, quotes: [Quote]) -> Bool {
-  for at, plan in @policy.plans {
+  for at, plan in @policy.plans[..quotes.size] {
     for saving in plan.savings {
       full = quotes[saving.versus].price * saving.times
       if quotes[at].price * 100 > full * (100 - saving.percent) { return false }
@@ -99,14 +105,12 @@ fn Case.rank(self, quotes: [Quote], current: [Price?]) -> List<Int> {
 }
 
 pub fn Case.best(self, current: [Price?]) -> List<Price>? {
-  (firsts, seconds, thirds) = (@candidates(0), @candidates(1), @candidates(2))
-  var ladders = List<List<Quote>>()
-  for first in firsts {
-    for second in seconds {
-      for third in thirds {
-        if @has_savings([first, second, third]) { ladders.push([first, second, third]) }
-      }
-    }
+  var ladders: List<List<Quote>> = [[]]
+  for at in 0..@policy.plans.size {
+    candidates = @candidates(at)
+    ladders = ladders
+      .flat_map(earlier => candidates.map(quote => earlier + [quote]))
+      .filter(quotes => @has_savings(quotes))
   }
 
   best = try ladders.min_by(quotes => @rank(quotes, current))

@@ -1,5 +1,5 @@
 import ./fixtures { duty_free, three_plans, within_ten_percent }
-import ./model
+import ./model { Case }
 
 const unlisted: List<Price?> = [none, none, none]
 
@@ -51,12 +51,29 @@ test "billions of candidates are no trouble" {
     == [5_000_000_000, 40_000_000_000, 9_000_000_000]
 }
 
-test "the search agrees with trying every combination" (seed: u64, prices_seed: u64?) {
-  case = model.generate(seed)
-  current = if prices_seed is some(given) { case.current_prices(given) } else { unlisted }
+fn expect_same_as_model(case: Case, current: [Price?]) {
   match case.best(current) {
     some(best) => expect best_ladder(case.policy, case.country, current) == best
     none => expect best_ladder(case.policy, case.country, current) fails Obstacle { .. }
+  }
+}
+
+test "the search agrees with trying every combination" (seed: u64, prices_seed: u64?) {
+  for plan_count in 1..=6 {
+    case = model.generate(seed, plan_count)
+    current = if prices_seed is some(given) { case.current_prices(given) } else { case.no_prices() }
+    expect_same_as_model(case, current)
+  }
+}
+
+// Few drawn cases have a worst miss that's both beyond the narrower side and worth sharing.
+test "it agrees when one side of the tolerance is much narrower" {
+  tolerance = each(Tolerance { below: 24, above: 6 }, Tolerance { below: 6, above: 24 })
+  plan_count = each(2..=6)
+  for seed in 0..50 {
+    var case = model.generate(u64(seed), plan_count)
+    case.policy.tolerance = tolerance
+    expect_same_as_model(case, case.no_prices())
   }
 }
 
@@ -65,4 +82,11 @@ test "the generated cases have both outcomes" {
     .filled_by(100, seed => model.generate(u64(seed)))
     .count(case => case.best(unlisted) is not none)
   expect 30 <= solved <= 90
+}
+
+test "cases with the most plans have both outcomes too" {
+  solved = List
+    .filled_by(100, seed => model.generate(u64(seed), 6))
+    .count(case => case.best(case.no_prices()) is not none)
+  expect 15 <= solved <= 90
 }
