@@ -82,6 +82,8 @@ prices that stay, and that can leave it near the edge.
   listed prices, rounded down, and is at least the one that you advertise.
 - Current prices that meet your constraints are all kept. One only changes if no set of prices that
   meets them has it, together with the earlier plans' prices that stay.
+- New prices have the smallest worst miss that they can, given the prices that stay, for any number
+  of plans and any tolerance. Misses are rounded up to 0.0001% of the target to compare them.
 - Every change has a reason. Each reason, with its figures, is true of the old price beside the other
   plans' new ones.
 - A country is left without prices only if no set of prices meets your constraints. So long as Python
@@ -111,8 +113,8 @@ any price.
 - Parsing the command line, the JSON and the CSV. The proofs start from the parsed fields and rows.
 - Taking the rates, taxes, fees and tolerance from your files, what an ending's text permits, and how
   many decimals each currency has.
-- That new prices are the nearest to their targets, as in steps 2 and 3 above. The search is compared
-  with trying every combination.
+- That ties for the worst miss are settled as in step 3 above. The search is compared with trying
+  every combination.
 - In the report, lining up each plan's cells in columns, and the explanation after NO PRICES. The
   savings that an explanation blames are checked by trying every combination.
 - That an empty file, a draft and a list with only empty extra columns aren't refused.

@@ -6,7 +6,7 @@ import ./money { Price }
 import ./policy { Policy }
 import ./proceeds { Proceeds, RightAnswers }
 import ./savings { Saving, really_saves }
-import ./search { holds_what_it_can }
+import ./search { holds_what_it_can, is_nearest }
 
 pub type Status = added | unchanged | changed(from: Quote, reasons: List<Breach>)
 
@@ -122,6 +122,7 @@ pub fn decide(policy: Policy, country: Country, current: [Price?]) -> List<Rung>
 
   claim if succeeds {
     holds_what_it_can(policy, country, current, prices_of(result))
+      and is_nearest(policy, country, current, prices_of(result))
   }
 
   chosen = choose(policy, country, current)
@@ -167,7 +168,9 @@ fn choose(policy: Policy, country: Country, current: [Price?]) -> List<Price> {
   proved require current.size == policy.plans.size
 
   claim if succeeds {
-    meets_all(policy, country, result) and holds_what_it_can(policy, country, current, result)
+    meets_all(policy, country, result)
+      and holds_what_it_can(policy, country, current, result)
+      and is_nearest(policy, country, current, result)
   } else {
     every prices: List<Price> { not meets_all(policy, country, prices) }
   }

@@ -21,6 +21,12 @@ pub spec fn is_tolerable(kept: Int, target: Target, tolerance: Tolerance) -> Boo
     and (kept - target.units) * hundred_percent <= target.units * tolerance.above.units
 }
 
+// Whether an amount misses the target by no more than this many millionths of it, on either side.
+pub spec fn is_within(kept: Int, target: Target, millionths: Int) -> Bool {
+  (target.units - kept) * 1_000_000 <= target.units * millionths
+    and (kept - target.units) * 1_000_000 <= target.units * millionths
+}
+
 pub fn Tolerance.band(self, target: Target) -> Band {
   claim every kept: Kept {
     (result.least <= kept <= result.most) == is_tolerable(kept, target, self)

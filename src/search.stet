@@ -5,7 +5,7 @@ import ./countries { Country, Quote, all_prices }
 import ./endings { at_or_below, has_ending, midway }
 import ./ladder { Plan, Plans, Span, has_ladder, is_ladder, saves_against }
 import ./money { Percent, Price }
-import ./policy { Band, Policy, Tolerance, is_tolerable }
+import ./policy { Band, Policy, Tolerance, is_tolerable, is_within }
 import ./savings { Saving }
 
 // Why no ladder meets the constraints. `plan` is a position in the list of plans.
@@ -39,6 +39,43 @@ pub spec fn holds_what_it_can(
   }
 }
 
+// Whether other prices meet the constraints, keep the current prices that the chosen ones do, and
+// otherwise miss no target by more than `worst` millionths of it.
+spec fn is_rival(
+  policy: Policy,
+  country: Country,
+  current: [Price?],
+  chosen: [Price],
+  other: [Price],
+  worst: Int,
+) -> Bool {
+  meets_all(policy, country, other) and every at, price in other {
+    if current[at] == chosen[at] {
+      price == chosen[at]
+    } else {
+      is_within(country.keeps(price), policy.plans[at].target, worst)
+    }
+  }
+}
+
+// Whether the new prices have the smallest worst miss that they can, given those that stay.
+pub spec fn is_nearest(
+  policy: Policy,
+  country: Country,
+  current: [Price?],
+  chosen: [Price],
+) -> Bool {
+  opaque
+
+  any worst: Int {
+    worst >= 0
+      and is_rival(policy, country, current, chosen, chosen, worst)
+      and every other: List<Price> {
+        worst == 0 or not is_rival(policy, country, current, chosen, other, worst - 1)
+      }
+  }
+}
+
 // Returns a price for each plan, or fails with an Obstacle. A plan that isn't on sale yet has no
 // current price.
 pub fn best_ladder(policy: Policy, country: Country, current: [Price?]) -> List<Price> {
@@ -46,19 +83,67 @@ pub fn best_ladder(policy: Policy, country: Country, current: [Price?]) -> List<
 
   claim if succeeds { meets_all(policy, country, result) }
   claim if succeeds { holds_what_it_can(policy, country, current, result) }
+  claim if succeeds { is_nearest(policy, country, current, result) }
   claim if fails {
     every prices: List<Price> { not meets_all(policy, country, prices) }
   }
 
   var spans = candidate_spans(policy, country)
+  spec candidates = spans
   held = hold(policy.plans, country, current, edit spans)
+  spec pinned = spans
   tighten(policy, country, held, edit spans)
+  spec tightened = spans
   settle(policy.plans, country, edit spans)
 
   // Each span is now a single price.
   prices = ladder.highest(policy.plans, country.endings, spans)
   if prices.size < policy.plans.size { panic("each narrowing leaves a ladder") }
+  prove every at, price in prices { held[at] == (current[at] == price) }
+  prove every worst: Int {
+    if worst >= 0
+        and are_tightened(policy.plans, country, held, pinned, tightened, worst - 1, worst) {
+      is_nearest(policy, country, current, prices)
+    }
+  } by {
+    rivals_are_ladders(policy, country, current, prices, candidates, held, pinned, worst)
+    rivals_are_ladders(policy, country, current, prices, candidates, held, pinned, worst - 1)
+    prove is_ladder(policy.plans, country.endings, tightened, prices)
+    prove is_rival(policy, country, current, prices, prices, worst)
+  }
+
   prices
+}
+
+proof fn rivals_are_ladders(
+  policy: Policy,
+  country: Country,
+  current: [Price?],
+  chosen: [Price],
+  candidates: [Span],
+  held: [Bool],
+  pinned: [Span],
+  worst: Int,
+) {
+  require current.size
+    == chosen.size
+    == candidates.size
+    == held.size
+    == pinned.size
+    == policy.plans.size
+  require every prices: List<Price> {
+    is_ladder(policy.plans, country.endings, candidates, prices)
+      == meets_all(policy, country, prices)
+  }
+
+  require narrows(policy.plans, country, candidates, pinned),
+    are_pinned(current, candidates, held, pinned)
+  require every at, price in chosen { held[at] == (current[at] == price) }
+
+  claim every other: List<Price> {
+    is_rival(policy, country, current, chosen, other, worst)
+      == is_ladder_within(policy.plans, country, held, pinned, other, worst)
+  }
 }
 
 // Whether each span has just the permitted prices that are within its plan's tolerance.
@@ -185,26 +270,88 @@ fn hold(plans: Plans, country: Country, current: [Price?], edit spans: List<Span
   held
 }
 
+// Whether the prices are a ladder in the spans, with all but the held ones this near their targets.
+spec fn is_ladder_within(
+  plans: [Plan],
+  country: Country,
+  held: [Bool],
+  spans: [Span],
+  prices: [Price],
+  worst: Int,
+) -> Bool {
+  is_ladder(plans, country.endings, spans, prices) and every at, price in prices {
+    held[at] or is_within(country.keeps(price), plans[at].target, worst)
+  }
+}
+
+// Whether the spans have just the ladders that they had within `enough`. None was within
+// `too_tight`, unless that's negative.
+spec fn are_tightened(
+  plans: [Plan],
+  country: Country,
+  held: [Bool],
+  was: [Span],
+  spans: [Span],
+  too_tight: Int,
+  enough: Int,
+) -> Bool {
+  every prices: List<Price> {
+    is_ladder(plans, country.endings, spans, prices)
+        == is_ladder_within(plans, country, held, was, prices, enough)
+      and (too_tight < 0 or not is_ladder_within(plans, country, held, was, prices, too_tight))
+  }
+}
+
 // Narrows the spans to the smallest tolerance that still leaves a ladder, so that the plan that's
 // furthest from its target is as near as it can be. Held prices don't count, or one that had
 // drifted far would let the others miss by as much.
 fn tighten(policy: Policy, country: Country, held: [Bool], edit spans: List<Span>) {
   proved require held.size == policy.plans.size, has_ladder(policy.plans, country.endings, spans)
+  proved require every prices: List<Price> {
+    if is_ladder(policy.plans, country.endings, spans, prices) {
+      meets_all(policy, country, prices)
+    }
+  }
 
   claim narrows(policy.plans, country, old spans, spans)
+  claim any worst: Int {
+    worst >= 0 and are_tightened(policy.plans, country, held, old spans, spans, worst - 1, worst)
+  }
 
   Tolerance { below, above } = policy.tolerance
   var too_tight = -1, enough = max(below.units, above.units)
   while too_tight + 1 < enough {
+    invariant -1 <= too_tight < enough
+    invariant narrows(policy.plans, country, old spans, spans)
+    invariant are_tightened(policy.plans, country, held, old spans, spans, too_tight, enough)
+
     middle = Int((i128(too_tight) + enough) / 2)
     miss = Percent.units(middle)
     tolerance = Tolerance { below: min(below, miss), above: min(above, miss) }
+    prove every prices: List<Price> {
+      is_tolerable_ladder(policy.plans, country, held, spans, prices, tolerance)
+        == is_ladder_within(policy.plans, country, held, old spans, prices, middle)
+    }
+
     if narrowed(policy.plans, country, held, spans, tolerance) is some(tighter) {
       spans = tighter
       enough = middle
     } else {
       too_tight = middle
     }
+  }
+}
+
+spec fn is_tolerable_ladder(
+  plans: [Plan],
+  country: Country,
+  held: [Bool],
+  spans: [Span],
+  prices: [Price],
+  tolerance: Tolerance,
+) -> Bool {
+  is_ladder(plans, country.endings, spans, prices) and every at, price in prices {
+    held[at] or is_tolerable(country.keeps(price), plans[at].target, tolerance)
   }
 }
 
@@ -219,9 +366,21 @@ fn narrowed(
   proved require held.size == plans.size, spans.size == plans.size
 
   claim if result is some(tighter) { narrows(plans, country, spans, tighter) }
+  claim every prices: List<Price> {
+    (result is some(tighter) and is_ladder(plans, country.endings, tighter, prices))
+      == is_tolerable_ladder(plans, country, held, spans, prices, tolerance)
+  }
 
   var tighter = List<Span>()
   for at, span in spans {
+    invariant tighter.size == at and every done, tight in tighter {
+      every price: Price {
+        country.allows(tight, price)
+          == (country.allows(spans[done], price)
+            and (held[done] or is_tolerable(country.keeps(price), plans[done].target, tolerance)))
+      }
+    }
+
     band = tolerance.band(plans[at].target)
     tighter.push(if held[at] { span } else { try country.candidates(span, band) })
   }

@@ -5,7 +5,7 @@ import ./countries { Country }
 import ./decision { Rung, prices_of }
 import ./money { Price }
 import ./policy { Policy }
-import ./search { Obstacle, holds_what_it_can }
+import ./search { Obstacle, holds_what_it_can, is_nearest }
 
 pub type Verdict = priced(List<Rung>) | unpriced(Obstacle)
 
@@ -19,6 +19,7 @@ pub spec fn Verdict.is_right(self, policy: Policy, country: Country, current: [P
       meets_all(policy, country, chosen)
         and (chosen == listed or not meets_all(policy, country, listed))
         and holds_what_it_can(policy, country, current, chosen)
+        and is_nearest(policy, country, current, chosen)
         and every at, rung in rungs { rung.is_true(policy, country, chosen, at, current[at]) }
     }
     :unpriced(_) => every prices: List<Price> { not meets_all(policy, country, prices) }
