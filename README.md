@@ -68,7 +68,8 @@ the tolerance, and together they give every saving. Of all the sets of prices th
 one that:
 
 1. keeps your current prices, favoring the plans that you list first;
-2. then has the smallest worst miss, as a percentage of the target, among its new prices;
+2. then has the smallest worst miss among its new prices, as a percentage of the target that's rounded
+   up to four decimals;
 3. then is nearest the target for each plan in turn, taking the cheaper price in a tie.
 
 A price that has to change goes back toward its target, and not just inside the tolerance, so that
@@ -82,8 +83,8 @@ prices that stay, and that can leave it near the edge.
   listed prices, rounded down, and is at least the one that you advertise.
 - Current prices that meet your constraints are all kept. One only changes if no set of prices that
   meets them has it, together with the earlier plans' prices that stay.
-- New prices have the smallest worst miss that they can, given the prices that stay, for any number
-  of plans and any tolerance. Misses are rounded up to 0.0001% of the target to compare them.
+- Given the prices that stay, the new ones have the smallest worst miss, and are then the nearest for
+  each plan in turn, as in steps 2 and 3 above. That's for any number of plans and any tolerance.
 - Every change has a reason. Each reason, with its figures, is true of the old price beside the other
   plans' new ones.
 - A country is left without prices only if no set of prices meets your constraints. So long as Python
@@ -113,11 +114,10 @@ any price.
 - Parsing the command line, the JSON and the CSV. The proofs start from the parsed fields and rows.
 - Taking the rates, taxes, fees and tolerance from your files, what an ending's text permits, and how
   many decimals each currency has.
-- That ties for the worst miss are settled as in step 3 above. The search is compared with trying
-  every combination.
 - In the report, lining up each plan's cells in columns, and the explanation after NO PRICES. The
   savings that an explanation blames are checked by trying every combination.
 - That an empty file, a draft and a list with only empty extra columns aren't refused.
 - Error messages and exit codes, and that a crash leaves the old list or the new one.
 
-test/drift.py also audits the built program's reports and lists through a year of drifting rates.
+The search is also compared with trying every combination, for up to six plans, and test/drift.py
+audits the built program's reports and lists through a year of drifting rates.

@@ -105,6 +105,6 @@ pub fn Country.nearest(self, span: Span, target: Target) -> Price? {
   @first_over(under, kept_under - 1)
 }
 
-spec fn Country.miss(self, price: Price, target: Target) -> Int {
+pub spec fn Country.miss(self, price: Price, target: Target) -> Int {
   max(@keeps(price) - target.units, target.units - @keeps(price))
 }

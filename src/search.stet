@@ -58,7 +58,22 @@ spec fn is_rival(
   }
 }
 
-// Whether the new prices have the smallest worst miss that they can, given those that stay.
+// Whether the chosen price at this position is nearer its target than the other, or as near and no
+// dearer. That only matters if the earlier plans' prices are the same.
+spec fn wins_in_turn(
+  plans: [Plan],
+  country: Country,
+  chosen: [Price],
+  other: [Price],
+  at: Int,
+) -> Bool {
+  (any earlier in 0..at { chosen[earlier] != other[earlier] })
+    or (country.miss(chosen[at], plans[at].target), chosen[at])
+      <= (country.miss(other[at], plans[at].target), other[at])
+}
+
+// Whether the new prices have the smallest worst miss that they can, given those that stay, and are
+// then the nearest for each plan in turn.
 pub spec fn is_nearest(
   policy: Policy,
   country: Country,
@@ -71,7 +86,10 @@ pub spec fn is_nearest(
     worst >= 0
       and is_rival(policy, country, current, chosen, chosen, worst)
       and every other: List<Price> {
-        worst == 0 or not is_rival(policy, country, current, chosen, other, worst - 1)
+        (worst == 0 or not is_rival(policy, country, current, chosen, other, worst - 1))
+          and if is_rival(policy, country, current, chosen, other, worst) {
+            every at in 0..other.size { wins_in_turn(policy.plans, country, chosen, other, at) }
+          }
       }
   }
 }
@@ -99,6 +117,7 @@ pub fn best_ladder(policy: Policy, country: Country, current: [Price?]) -> List<
   // Each span is now a single price.
   prices = ladder.highest(policy.plans, country.endings, spans)
   if prices.size < policy.plans.size { panic("each narrowing leaves a ladder") }
+  prove prices == spans.map(span => span.low)
   prove every at, price in prices { held[at] == (current[at] == price) }
   prove every worst: Int {
     if worst >= 0
@@ -110,11 +129,20 @@ pub fn best_ladder(policy: Policy, country: Country, current: [Price?]) -> List<
     rivals_are_ladders(policy, country, current, prices, candidates, held, pinned, worst - 1)
     prove is_ladder(policy.plans, country.endings, tightened, prices)
     prove is_rival(policy, country, current, prices, prices, worst)
+    prove every other: List<Price> {
+      if is_rival(policy, country, current, prices, other, worst) {
+        every at in 0..other.size { wins_in_turn(policy.plans, country, prices, other, at) }
+      }
+    } by {
+      prove is_ladder(policy.plans, country.endings, tightened, other)
+    }
   }
 
   prices
 }
 
+// Once the prices that stay are pinned, the rivals are just the ladders that `tighten` chooses
+// among.
 proof fn rivals_are_ladders(
   policy: Policy,
   country: Country,
@@ -388,27 +416,51 @@ fn narrowed(
   if ladder.exists(plans, country.endings, tighter) { tighter } else { none }
 }
 
+// Whether the first `count` spans are single prices, which win in turn against every ladder that
+// there was.
+spec fn are_settled(
+  plans: [Plan],
+  country: Country,
+  was: [Span],
+  spans: [Span],
+  count: Int,
+) -> Bool {
+  every at in 0..count {
+    spans[at].low == spans[at].high and every other: List<Price> {
+      if is_ladder(plans, country.endings, was, other) {
+        wins_in_turn(plans, country, spans.map(span => span.low), other, at)
+      }
+    }
+  }
+}
+
 // Gives each plan in turn the price that's nearest its target, of those that leave a ladder.
 fn settle(plans: Plans, country: Country, edit spans: List<Span>) {
   proved require has_ladder(plans, country.endings, spans)
 
   claim narrows(plans, country, old spans, spans)
+  claim are_settled(plans, country, old spans, spans, plans.size)
 
   for at, plan in plans {
     invariant narrows(plans, country, old spans, spans)
+    invariant every later in at..plans.size { spans[later] == (old spans)[later] }
+    invariant are_settled(plans, country, old spans, spans, at)
 
     highest = ladder.highest(plans, country.endings, spans)
     high = highest[at]
     prove is_ladder(plans, country.endings, spans.with_item_at(at, Span.only(high)), highest)
     low = lowest_possible(plans, country, spans, at, high)
     nearest = country.nearest(Span { low, high }, plan.target) else panic("both ends are permitted")
-    prove every lower: List<Price> {
-      if is_ladder(plans, country.endings, spans.with_item_at(at, Span.only(low)), lower) {
-        is_possible(plans, country, spans, at, nearest)
+    proof possible_between(plans, country, spans, at, low, nearest, high)
+    prove every other: List<Price> {
+      if is_ladder(plans, country.endings, old spans, other)
+          and every done in 0..at { spans[done].low == other[done] } {
+        country.allows(Span { low, high }, other[at])
       }
     } by {
-      prove is_ladder(plans, country.endings, spans, lower)
-      ladder.can_raise(plans, country.endings, spans, lower, highest, at, nearest)
+      prove is_ladder(plans, country.endings, spans, other)
+      prove is_ladder(plans, country.endings, spans.with_item_at(at, Span.only(other[at])), other)
+      prove is_possible(plans, country, spans, at, other[at])
     }
 
     spans[at] = Span.only(nearest)
@@ -420,10 +472,24 @@ fn lowest_possible(plans: Plans, country: Country, spans: [Span], at: Size, high
   proved require is_possible(plans, country, spans, at, high)
 
   claim result <= high and is_possible(plans, country, spans, at, result)
+  claim every price: Price {
+    if is_possible(plans, country, spans, at, price) { result <= price }
+  }
 
   var lowest = high, floor: Size = spans[at].low
   while midway(country.endings, floor, lowest - 1) is some(price) {
     decreases lowest - floor
+    invariant every lower: Price {
+      if is_possible(plans, country, spans, at, lower) { floor <= lower }
+    }
+
+    prove every lower: Price {
+      if lower <= price and is_possible(plans, country, spans, at, lower) {
+        is_possible(plans, country, spans, at, price)
+      }
+    } by {
+      possible_between(plans, country, spans, at, lower, price, high)
+    }
 
     if can_have(plans, country, spans, at, price) { lowest = price } else { floor = price + 1 }
   }
@@ -442,6 +508,36 @@ spec fn is_possible(
   at < spans.size
     and spans[at].low <= price <= spans[at].high
     and has_ladder(plans, country.endings, spans.with_item_at(at, Span.only(price)))
+}
+
+// A plan can have any permitted price between two that it can have.
+proof fn possible_between(
+  plans: Plans,
+  country: Country,
+  spans: List<Span>,
+  at: Size,
+  low: Price,
+  price: Price,
+  high: Price,
+) {
+  require is_possible(plans, country, spans, at, low), is_possible(plans, country, spans, at, high)
+  require has_ending(country.endings, price), low <= price <= high
+
+  claim is_possible(plans, country, spans, at, price)
+
+  prove every lower: List<Price> {
+    every upper: List<Price> {
+      if is_ladder(plans, country.endings, spans.with_item_at(at, Span.only(low)), lower)
+          and is_ladder(plans, country.endings, spans.with_item_at(at, Span.only(high)), upper) {
+        is_possible(plans, country, spans, at, price)
+      }
+    }
+  } by {
+    prove is_ladder(plans, country.endings, spans, lower)
+    prove is_ladder(plans, country.endings, spans, upper)
+    highest = ladder.highest(plans, country.endings, spans)
+    ladder.can_raise(plans, country.endings, spans, lower, highest, at, price)
+  }
 }
 
 fn can_have(plans: Plans, country: Country, spans: [Span], at: Size, price: Price) -> Bool {
