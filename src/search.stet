@@ -127,15 +127,7 @@ pub fn best_ladder(policy: Policy, country: Country, current: [Price?]) -> List<
   } by {
     rivals_are_ladders(policy, country, current, prices, candidates, held, pinned, worst)
     rivals_are_ladders(policy, country, current, prices, candidates, held, pinned, worst - 1)
-    prove is_ladder(policy.plans, country.endings, tightened, prices)
     prove is_rival(policy, country, current, prices, prices, worst)
-    prove every other: List<Price> {
-      if is_rival(policy, country, current, prices, other, worst) {
-        every at in 0..other.size { wins_in_turn(policy.plans, country, prices, other, at) }
-      }
-    } by {
-      prove is_ladder(policy.plans, country.endings, tightened, other)
-    }
   }
 
   prices
@@ -350,7 +342,6 @@ fn tighten(policy: Policy, country: Country, held: [Bool], edit spans: List<Span
   var too_tight = -1, enough = max(below.units, above.units)
   while too_tight + 1 < enough {
     invariant -1 <= too_tight < enough
-    invariant narrows(policy.plans, country, old spans, spans)
     invariant are_tightened(policy.plans, country, held, old spans, spans, too_tight, enough)
 
     middle = Int((i128(too_tight) + enough) / 2)
@@ -533,8 +524,6 @@ proof fn possible_between(
       }
     }
   } by {
-    prove is_ladder(plans, country.endings, spans, lower)
-    prove is_ladder(plans, country.endings, spans, upper)
     highest = ladder.highest(plans, country.endings, spans)
     ladder.can_raise(plans, country.endings, spans, lower, highest, at, price)
   }
