@@ -1,27 +1,7 @@
 # Notes
 
 ## Open questions
-SPEC.md is a brief, so these were decided without the owner.
-
-- **What are "her constraints"?** Taken to be three: a permitted ending, each advertised saving, and
-  what she keeps of a sale staying within a tolerance of her target for that plan. The tolerance is
-  what absorbs small swings in an exchange rate.
-- **What does a family plan save against?** She says: any plan can be compared with a number of an
-  earlier one, such as 12 × monthly for yearly, or 4 × monthly for family.
-- **What if no prices meet her constraints in a country?** No constraint is bent. The report says
-  what's in the way, and no price list is saved, since it would lack that country.
-- **Is the store's fee taken before or after tax?** It's taken from the price without its tax.
-- **Should a current list that lacks some rows be trusted?** It is, so one that was cut short gets new
-  prices for the rest, marked "new" and with no reason. New plans could need an option instead.
-- **Must a family plan cost more than a monthly one?** No. With targets of 5 and 6 and a tolerance of
-  20%, monthly at 5.99 and family at 4.99 both stay. An order could be a fourth constraint.
-- **Does a saving count tax that's added at checkout?** No, it compares the listed prices. 45.00
-  against 12 × 5.00 claims 25%, which is 24.97% once 8.25% is added to each and rounded.
-- **Should a code that ISO 4217 doesn't list be refused?** It gets two decimals, so YEN in place of
-  JPY, in both files, can give a price of 749.99.
-- **Does 80 yen end in "080"?** It's taken to, so that ending can't be used to mean 1080 and up.
-- **Will she open the list in Excel?** It's UTF-8 with no byte-order mark, which suits other programs,
-  but Excel may then garble "×" and "Türkiye".
+None.
 
 ## Rules that must always hold
 1. Every price has one of the endings that I permit.
@@ -38,6 +18,7 @@ SPEC.md is a brief, so these were decided without the owner.
 10. Saving over my current list never drops what I wrote in columns of my own.
 
 ## Other rules
+- My constraints are just the three that README.md gives, and none is bent to give a country prices.
 - A sale's tax and fee are each rounded half up to the currency's smallest unit. What's kept is
   rounded down to four decimals of the home currency. The tolerance includes its edges.
 - A claim is the country's own saving, rounded down to a whole percent. An advertised saving is a

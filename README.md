@@ -76,6 +76,16 @@ A price that has to change goes back toward its target, and not just inside the 
 the next small swing needn't move it again. But it only goes as far as the savings allow, given the
 prices that stay, and that can leave it near the edge.
 
+## Limits
+- A row that's lost from the current list can't be told from a new plan, and gets a price marked "new".
+- Savings compare listed prices, without tax added at checkout. So 45.00 against 12 × 5.00 claims 25%,
+  though it's 24.97% once 8.25% is added to each and rounded.
+- Only savings put plans in order, so a family plan can cost less than a monthly one.
+- A currency code that isn't known gets two decimals, so YEN in place of JPY can give a price of 749.99.
+- Leading zeros in an ending set no minimum price, so `"080"` permits 80 yen as well as 1080.
+- The list is UTF-8 with no byte-order mark. Tell Excel so when you import it, or it may garble "×".
+- The `claims` column is written afresh at each save, so keep your own notes out of it.
+
 ## What's proved, checked and tested
 **Proved** of each country's prices, for every input:
 - Every price has a permitted ending, and what you keep of it is within the tolerance.

@@ -40,6 +40,15 @@ test "a price can change for another plan's saving" {
   expect rungs[0].status is :changed(Quote { price: 499, .. }, [:saves_too_little(_)])
 }
 
+test "only savings put plans in order" {
+  policy = Policy {
+    ..within_ten_percent(three_plans(5, 40, 6)),
+    tolerance: Tolerance { below: 20, above: 20 },
+  }
+
+  expect decide(policy, duty_free(1), [599, 3999, 499]).all(rung => rung.status is :unchanged)
+}
+
 test "every change has a reason, and deciding again changes nothing" (seed: u64, prices_seed: u64) {
   case = model.generate(seed)
   current = case.current_prices(prices_seed)
