@@ -8,17 +8,32 @@ None.
 2. Every price is written with its currency's own number of decimals.
 3. A saving that I'm told I can display is never larger than the real one.
 4. No country's saving is smaller than the one that I advertise.
-5. What I keep of each price is within my tolerance of my target.
-6. A country's current prices stay unchanged while they meet all of my constraints, and I'm given a
-   reason for each one that changes.
+5. A fixed price is listed exactly, or its country has no prices. What I keep of every other price is
+   within its own country's tolerance of its own country's target.
+6. A country's current prices stay unchanged while they meet all of my constraints, including regions,
+   floors and fixed prices, and I'm given a reason for each one that changes.
 7. A country is left without prices only if no set of prices meets my constraints.
 8. The report and the saved list give the same prices and claims, each under its own country and
    plan, and a saved list has every plan in every country.
 9. If I give no current list, a file with anything in it is never replaced.
 10. Saving over my current list never drops what I wrote in columns of my own.
+11. No price, whether new, unchanged or fixed, keeps less than its plan's floor.
 
 ## Other rules
-- My constraints are just the three that README.md gives, and none is bent to give a country prices.
+- My constraints are just those that README.md gives, and none is bent to give a country prices.
+- In a region, a plan's target is the level's percentage of its `keep`, rounded up to four decimals.
+  A level is a whole percent from 1 to 200. A region's own tolerance replaces the setup's.
+- A level under 100 rises to the lowest whole percent at which every target, once it's rounded, is at
+  least 10% above its floor, but never past 100. It's the same in all of a region's countries, so a
+  plan counts even where its price is fixed.
+- A floor is above zero and no more than `keep`. If it's above the tolerance's minimum, it takes that
+  one's place. A current price that's under both has the floor as its reason, whichever is higher.
+- A fixed price is text, and spaces around it are ignored, as in the current list. It needs a permitted
+  ending. Savings and floors bind it, the tolerance doesn't, and its miss doesn't count. If it replaces
+  a current price, the only reason is that the setup fixes it.
+- Of several plans with no possible price, fixed or not, the earliest is reported. Where savings are
+  the obstacle, all of the country's fixed prices are listed, even those that have no part in it.
+- A mistake in a region is refused even if no country uses it. A region may share a country's name.
 - A sale's tax and fee are each rounded half up to the currency's smallest unit. What's kept is
   rounded down to four decimals of the home currency. The tolerance includes its edges.
 - A claim is the country's own saving, rounded down to a whole percent. An advertised saving is a
