@@ -23,7 +23,7 @@ pub spec fn meets_all(policy: Policy, country: Country, prices: [Price]) -> Bool
 
 spec fn plan_meets_all(policy: Policy, country: Country, prices: [Price], at: Int) -> Bool {
   has_ending(country.endings, prices[at])
-    and is_tolerable(country.keeps(prices[at]), policy.plans[at].target, policy.tolerance)
+    and is_tolerable(country.keeps(prices[at]), country.aim(policy.plans[at]), policy.tolerance)
     and gives_savings(policy.plans, prices, at)
 }
 
@@ -35,7 +35,7 @@ pub spec fn Breach.is_true(
   prices: [Price],
   at: Int,
 ) -> Bool {
-  (kept, target) = (country.keeps(prices[at]), policy.plans[at].target)
+  (kept, target) = (country.keeps(prices[at]), country.aim(policy.plans[at]))
   match self {
     :ending => not has_ending(country.endings, prices[at])
     :keeps_too_little(least) => kept < least
@@ -112,7 +112,7 @@ fn own_breaches(policy: Policy, country: Country, prices: [Price], at: Size) -> 
 
   plan = policy.plans[at]
   Quote { price, kept } = country.quote(prices[at])
-  band = policy.tolerance.band(plan.target)
+  band = policy.tolerance.band(country.target(plan))
   var found = List<Breach>()
   if not permits(country.endings, price) { found.push(:ending) }
   if kept < band.least { found.push(:keeps_too_little(band.least)) }

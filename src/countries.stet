@@ -1,9 +1,9 @@
 // A country's candidate prices. They're found by bisection and never listed, since a short ending
 // in a weak currency can permit billions of them.
 import ./endings { Ending, at_or_below, has_ending, midway }
-import ./ladder { Span, Target }
+import ./ladder { Plan, Span }
 import ./money { Currency, Price, max_price }
-import ./policy { Band }
+import ./policy { Band, Target }
 import ./proceeds { Kept, Proceeds, Terms, amount_kept }
 
 pub data Country { name: Text, currency: Currency, endings: List<Ending>, terms: Terms }
@@ -22,6 +22,15 @@ pub const all_prices = Span { low: 1, high: max_price }
 // What the developer keeps of a price.
 pub spec fn Country.keeps(self, price: Price) -> Int {
   amount_kept(price, @currency.decimals, @terms)
+}
+
+// What she'd like to keep of a plan's price here.
+pub spec fn Country.aim(self, plan: Plan) -> Int { plan.keep.units }
+
+pub fn Country.target(self, plan: Plan) -> Target {
+  claim result == @aim(plan)
+
+  plan.keep.units
 }
 
 // Whether a price is in the span, and has a permitted ending.
@@ -95,16 +104,14 @@ pub fn Country.nearest(self, span: Span, target: Target) -> Price? {
     }
   }
 
-  over = @first_over(span, target.units - 1)
-  under = @candidates(span, Band { least: 0, most: target.units - 1 }) else return over
+  over = @first_over(span, target - 1)
+  under = @candidates(span, Band { least: 0, most: target - 1 }) else return over
   kept_under = @kept(under.high)
-  if over is some(price) and @kept(price) - target.units < target.units - kept_under {
-    return price
-  }
+  if over is some(price) and @kept(price) - target < target - kept_under { return price }
 
   @first_over(under, kept_under - 1)
 }
 
-pub spec fn Country.miss(self, price: Price, target: Target) -> Int {
-  max(@keeps(price) - target.units, target.units - @keeps(price))
+pub spec fn Country.miss(self, price: Price, target: Int) -> Int {
+  max(@keeps(price) - target, target - @keeps(price))
 }

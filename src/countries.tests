@@ -20,11 +20,11 @@ test "a band can hold every permitted price" {
 }
 
 test "the nearest price is on either side of the target, and a tie goes to the cheaper" {
-  expect duty_free(1).nearest(all_prices, 4.74) == 449
-  expect duty_free(1).nearest(all_prices, 4.7401) == 499
+  expect duty_free(1).nearest(all_prices, 4_7400) == 449
+  expect duty_free(1).nearest(all_prices, 4_7401) == 499
 }
 
 test "the nearest price stays in its span" {
   span = Span { low: 449, high: 599 }
-  expect duty_free(1).nearest(span, 1) == 449 and duty_free(1).nearest(span, 9) == 599
+  expect duty_free(1).nearest(span, 1_0000) == 449 and duty_free(1).nearest(span, 9_0000) == 599
 }

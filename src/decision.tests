@@ -1,5 +1,5 @@
 import ./fixtures { duty_free, three_plans, within_ten_percent }
-import ./ladder { Target }
+import ./ladder { Keep }
 import ./model
 import ./policy { Tolerance }
 import ./proceeds { Rate, TenPlaces, Terms }
@@ -16,7 +16,7 @@ test "each country claims its own saving, rounded down" {
 
 test "a plan with two savings shows each against its own plan" {
   both = [Saving { percent: 30, times: 12, versus: 2 }, Saving { percent: 50, times: 4, versus: 1 }]
-  plans = three_plans(5, 40, 9) + [Plan { name: "family yearly", target: 70, savings: both }]
+  plans = three_plans(5, 40, 9) + [Plan { name: "family yearly", keep: 70, savings: both }]
   policy = within_ten_percent(plans)
   rungs = decide(policy, duty_free(1), [none, none, none, none])
   expect rungs[3].claims.map(shown => shown.wording(policy))
@@ -71,11 +71,11 @@ test "every change has a reason, and deciding again changes nothing" (seed: u64,
 test "any terms give a decision or an obstacle" (
   terms: Terms,
   tolerance: Tolerance,
-  target: Target,
+  keep: Keep,
   current: [Price?; 3],
 ) {
   set_time_limit(120s)
-  policy = Policy { ..within_ten_percent(three_plans(target, target, target)), tolerance }
+  policy = Policy { ..within_ten_percent(three_plans(keep, keep, keep)), tolerance }
   rungs = decide(policy, Country { ..duty_free(1), terms }, current) catch _ { return }
   expect rungs.all(rung => rung.claims.all(shown => shown.percent >= shown.advertised.percent))
 }

@@ -1,7 +1,7 @@
 // Values that several modules' tests share.
 import ./countries { Country }
 import ./endings { Ending }
-import ./ladder { Plan, Plans, Target }
+import ./ladder { Keep, Plan, Plans }
 import ./money { Currency }
 import ./policy { Policy, Tolerance }
 import ./proceeds { Rate, Terms }
@@ -13,15 +13,11 @@ pub fn endings_in(code: Str, texts: [Str]) -> List<Ending> {
   texts.map(text => Ending.read(text, currency(code)) else panic("not an ending"))
 }
 
-pub fn three_plans(monthly: Target, yearly: Target, family: Target) -> Plans {
+pub fn three_plans(monthly: Keep, yearly: Keep, family: Keep) -> Plans {
   [
-    Plan { name: "monthly", target: monthly },
-    Plan {
-      name: "yearly",
-      target: yearly,
-      savings: [Saving { percent: 30, times: 12, versus: 0 }],
-    },
-    Plan { name: "family", target: family, savings: [Saving { percent: 50, times: 4, versus: 0 }] },
+    Plan { name: "monthly", keep: monthly },
+    Plan { name: "yearly", keep: yearly, savings: [Saving { percent: 30, times: 12, versus: 0 }] },
+    Plan { name: "family", keep: family, savings: [Saving { percent: 50, times: 4, versus: 0 }] },
   ]
 }
 

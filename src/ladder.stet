@@ -6,10 +6,10 @@ import ./savings { Saving, really_saves }
 
 pub type Amount = Decimal(4)
 
-// What the developer would like to keep of a sale, in her home currency.
-pub type Target = Amount where it > 0
+// An amount that the developer asks to keep of a sale, in her home currency.
+pub type Keep = Amount where it > 0
 
-pub data Plan { name: Text, target: Target, savings: List<Saving> = [] }
+pub data Plan { name: Text, keep: Keep, savings: List<Saving> = [] }
 
 // A plan is only compared with earlier ones, so that one pass over the list can price them all.
 pub type Plans = List<Plan>

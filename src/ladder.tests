@@ -16,7 +16,7 @@ test "it stops at the plan that can't give its saving" {
 
 test "a plan with two savings gives both" {
   both = [Saving { percent: 30, times: 12, versus: 2 }, Saving { percent: 50, times: 4, versus: 1 }]
-  plans: Plans = three_plans(5, 40, 9) + [Plan { name: "family yearly", target: 70, savings: both }]
+  plans: Plans = three_plans(5, 40, 9) + [Plan { name: "family yearly", keep: 70, savings: both }]
   expect highest_dollars(plans, [(1, 550), (1, 9000), (1, 900), (1, 9000)]).last() == 7499
   expect highest_dollars(plans, [(1, 550), (1, 3000), (1, 900), (1, 9000)]).last() == 5899
 }

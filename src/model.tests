@@ -17,7 +17,7 @@ pub type PlanCount = Int where 1 <= it <= 6
 
 pub fn generate(seed: u64, plan_count: PlanCount = 3) -> Case {
   var rng = random.new(seed)
-  var plans: List<Plan> = [Plan { name: "0", target: Amount.units(2_0000 + rng.below(1_0000)) }]
+  var plans: List<Plan> = [Plan { name: "0", keep: Amount.units(2_0000 + rng.below(1_0000)) }]
   for at in 1..plan_count {
     // Plans after the third are cheaper ones, which have fewer candidates.
     times = if at < 3 { 2 } else { 1 }
@@ -25,10 +25,10 @@ pub fn generate(seed: u64, plan_count: PlanCount = 3) -> Case {
 
     // The target is near the one that just gives the saving, so that the two often conflict.
     share = times * (100 - saving.percent) - 20 + rng.below(40)
-    target = Amount.units(plans[saving.versus].target.units * share / 100)
+    keep = Amount.units(plans[saving.versus].keep.units * share / 100)
     var savings: List<Saving> = [saving]
     if rng.below(3) == 0 { savings.push(Saving { percent: 45, times: 4, versus: 0 }) }
-    plans.push(Plan { name: "{at}", target, savings })
+    plans.push(Plan { name: "{at}", keep, savings })
   }
 
   tolerance = Tolerance { below: Percent(rng.below(25)), above: Percent(rng.below(25)) }
@@ -48,7 +48,7 @@ pub fn generate(seed: u64, plan_count: PlanCount = 3) -> Case {
 }
 
 fn Case.candidates(self, at: Size) -> List<Quote> {
-  target = @policy.plans[at].target.units
+  target = @policy.plans[at].keep.units
   var found = List<Quote>()
   for price in 1..=max_price {
     if not @endings.any(ending => "{price}".ends_with(ending)) { continue }
@@ -95,7 +95,7 @@ fn Case.rank(self, quotes: [Quote], current: [Price?]) -> List<Int> {
     stays = current[at] == quote.price
     changes.push(if stays { 0 } else { 1 })
     if stays { continue }
-    target = @policy.plans[at].target.units
+    target = @policy.plans[at].keep.units
     miss = Int(quote.kept - target).abs()
     worst = max(worst, (miss * 1_000_000).ceil_div(target))
     in_turn.extend([miss, quote.price])

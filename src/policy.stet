@@ -1,9 +1,12 @@
 // What the developer asks of her prices in every country.
-import ./ladder { Plans, Target }
+import ./ladder { Plans }
 import ./money { Currency, Percent }
 import ./proceeds { Kept }
 
 pub data Policy { home: Currency, plans: Plans, tolerance: Tolerance }
+
+// What she'd like to keep of a sale in one country, in a Kept's units.
+pub type Target = i128 where 0 < it <= i128(Int.max_value())
 
 pub type PercentBelow = Percent where 0 <= it < 100
 pub type PercentAbove = Percent where it >= 0
@@ -16,15 +19,15 @@ pub data Band { least: Kept, most: Kept }
 
 const hundred_percent = 100_0000  // in a Percent's units
 
-pub spec fn is_tolerable(kept: Int, target: Target, tolerance: Tolerance) -> Bool {
-  (target.units - kept) * hundred_percent <= target.units * tolerance.below.units
-    and (kept - target.units) * hundred_percent <= target.units * tolerance.above.units
+pub spec fn is_tolerable(kept: Int, target: Int, tolerance: Tolerance) -> Bool {
+  (target - kept) * hundred_percent <= target * tolerance.below.units
+    and (kept - target) * hundred_percent <= target * tolerance.above.units
 }
 
 // Whether an amount misses the target by no more than this many millionths of it, on either side.
-pub spec fn is_within(kept: Int, target: Target, millionths: Int) -> Bool {
-  (target.units - kept) * 1_000_000 <= target.units * millionths
-    and (kept - target.units) * 1_000_000 <= target.units * millionths
+pub spec fn is_within(kept: Int, target: Int, millionths: Int) -> Bool {
+  (target - kept) * 1_000_000 <= target * millionths
+    and (kept - target) * 1_000_000 <= target * millionths
 }
 
 pub fn Tolerance.band(self, target: Target) -> Band {
@@ -35,13 +38,13 @@ pub fn Tolerance.band(self, target: Target) -> Band {
   // She never gives a plan away.
   claim result.least > 0
 
-  least = i128(target.units) * (hundred_percent - @below.units)
-  most = i128(target.units) * (hundred_percent + i128(@above.units))
+  least = target * (hundred_percent - @below.units)
+  most = target * (hundred_percent + i128(@above.units))
   Band { least: (least + hundred_percent - 1) / hundred_percent, most: most / hundred_percent }
 }
 
 test "a band is rounded inward" {
   tolerance = Tolerance { below: 5, above: 10 }
-  expect tolerance.band(4) == Band { least: 3_8000, most: 4_4000 }
-  expect tolerance.band(0.0015) == Band { least: 15, most: 16 }
+  expect tolerance.band(4_0000) == Band { least: 3_8000, most: 4_4000 }
+  expect tolerance.band(15) == Band { least: 15, most: 16 }
 }

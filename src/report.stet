@@ -89,7 +89,7 @@ fn Section.unpriced(self, obstacle: Obstacle) -> Text {
   plan = @policy.plans[obstacle.plan]
   match obstacle.cause {
     :no_candidate(neighbors) => {
-      band = @policy.tolerance.band(plan.target)
+      band = @policy.tolerance.band(@country.target(plan))
       wanted = "{@home(band.least)} to {@home(band.most)}"
       nearest = neighbors.map(quote => "{@local(quote.price)} would keep {@home(quote.kept)}")
       @under_heading(["NO PRICES: no permitted price for {plan.name} keeps {wanted}"] + nearest)

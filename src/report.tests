@@ -56,11 +56,7 @@ test "a saving that's out of reach is shown with the best that's possible" {
 
 test "a saving that's only out of reach because of another is shown with it" {
   // Yearly could be 56.99, which would let family save 30%, but for its own saving.
-  family = Plan {
-    name: "family",
-    target: 88,
-    savings: [Saving { percent: 25, times: 2, versus: 1 }],
-  }
+  family = Plan { name: "family", keep: 88, savings: [Saving { percent: 25, times: 2, versus: 1 }] }
 
   expect report_on(three_plans(5.5, 52, 9)[..2] + [family]).trim() == """
     Freeport (EUR)
@@ -72,7 +68,7 @@ test "a saving that's only out of reach because of another is shown with it" {
 test "a saving that's out of reach by itself is shown alone, at its own best" {
   family = Plan {
     name: "family",
-    target: 110,
+    keep: 110,
     savings: [Saving { percent: 25, times: 2, versus: 1 }],
   }
 
@@ -85,8 +81,8 @@ test "a saving that's out of reach by itself is shown alone, at its own best" {
 
 test "a longer chain of savings is shown in full" {
   plans = three_plans(5.5, 52, 9)[..2] + [
-    Plan { name: "family", target: 80, savings: [Saving { percent: 25, times: 2, versus: 1 }] },
-    Plan { name: "team", target: 155, savings: [Saving { percent: 10, times: 2, versus: 2 }] },
+    Plan { name: "family", keep: 80, savings: [Saving { percent: 25, times: 2, versus: 1 }] },
+    Plan { name: "team", keep: 155, savings: [Saving { percent: 10, times: 2, versus: 2 }] },
   ]
   expect report_on(plans, [none, none, none, none]).contains(
     "team can't save 10% while yearly saves 30% against 12 × monthly"

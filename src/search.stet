@@ -53,7 +53,7 @@ spec fn is_rival(
     if current[at] == chosen[at] {
       price == chosen[at]
     } else {
-      is_within(country.keeps(price), policy.plans[at].target, worst)
+      is_within(country.keeps(price), country.aim(policy.plans[at]), worst)
     }
   }
 }
@@ -68,8 +68,8 @@ spec fn wins_in_turn(
   at: Int,
 ) -> Bool {
   (any earlier in 0..at { chosen[earlier] != other[earlier] })
-    or (country.miss(chosen[at], plans[at].target), chosen[at])
-      <= (country.miss(other[at], plans[at].target), other[at])
+    or (country.miss(chosen[at], country.aim(plans[at])), chosen[at])
+      <= (country.miss(other[at], country.aim(plans[at])), other[at])
 }
 
 // Whether the new prices have the smallest worst miss that they can, given those that stay, and are
@@ -172,7 +172,7 @@ spec fn are_candidates(policy: Policy, country: Country, spans: [Span]) -> Bool 
     every price: Price {
       country.allows(span, price)
         == (has_ending(country.endings, price)
-          and is_tolerable(country.keeps(price), policy.plans[at].target, policy.tolerance))
+          and is_tolerable(country.keeps(price), country.aim(policy.plans[at]), policy.tolerance))
     }
   }
 }
@@ -193,7 +193,7 @@ fn candidate_spans(policy: Policy, country: Country) -> List<Span> {
   for at, plan in policy.plans {
     invariant spans.size == at and are_candidates(policy, country, spans)
 
-    band = policy.tolerance.band(plan.target)
+    band = policy.tolerance.band(country.target(plan))
     span = country.candidates(all_prices, band)
       else fail Obstacle { plan: at, cause: :no_candidate(neighbors(country, band)) }
     spans.push(span)
@@ -300,7 +300,7 @@ spec fn is_ladder_within(
   worst: Int,
 ) -> Bool {
   is_ladder(plans, country.endings, spans, prices) and every at, price in prices {
-    held[at] or is_within(country.keeps(price), plans[at].target, worst)
+    held[at] or is_within(country.keeps(price), country.aim(plans[at]), worst)
   }
 }
 
@@ -370,7 +370,7 @@ spec fn is_tolerable_ladder(
   tolerance: Tolerance,
 ) -> Bool {
   is_ladder(plans, country.endings, spans, prices) and every at, price in prices {
-    held[at] or is_tolerable(country.keeps(price), plans[at].target, tolerance)
+    held[at] or is_tolerable(country.keeps(price), country.aim(plans[at]), tolerance)
   }
 }
 
@@ -396,11 +396,12 @@ fn narrowed(
       every price: Price {
         country.allows(tight, price)
           == (country.allows(spans[done], price)
-            and (held[done] or is_tolerable(country.keeps(price), plans[done].target, tolerance)))
+            and (held[done]
+              or is_tolerable(country.keeps(price), country.aim(plans[done]), tolerance)))
       }
     }
 
-    band = tolerance.band(plans[at].target)
+    band = tolerance.band(country.target(plans[at]))
     tighter.push(if held[at] { span } else { try country.candidates(span, band) })
   }
 
@@ -441,7 +442,8 @@ fn settle(plans: Plans, country: Country, edit spans: List<Span>) {
     high = highest[at]
     prove is_ladder(plans, country.endings, spans.with_item_at(at, Span.only(high)), highest)
     low = lowest_possible(plans, country, spans, at, high)
-    nearest = country.nearest(Span { low, high }, plan.target) else panic("both ends are permitted")
+    nearest = country.nearest(Span { low, high }, country.target(plan))
+      else panic("both ends are permitted")
     proof possible_between(plans, country, spans, at, low, nearest, high)
     prove every other: List<Price> {
       if is_ladder(plans, country.endings, old spans, other)

@@ -4,7 +4,7 @@ import scan
 import ./countries { Country, have_own_names }
 import ./endings { Ending }
 import ./input { Invalid }
-import ./ladder { Plan, Plans, Target }
+import ./ladder { Keep, Plan, Plans }
 import ./money { Currency }
 import ./policy { PercentAbove, PercentBelow, Policy, Tolerance }
 import ./proceeds { Fee, Rate, Tax, Terms }
@@ -27,7 +27,7 @@ data SetupFile is Json {
 }
 
 data ToleranceEntry { below_percent: PercentBelow, above_percent: PercentAbove }
-data PlanEntry { name: Name, keep: Target, savings: List<SavingEntry> = [] }
+data PlanEntry { name: Name, keep: Keep, savings: List<SavingEntry> = [] }
 data SavingEntry { percent: WholePercent, times: Times, versus: Text }
 
 data CountryEntry {
@@ -136,12 +136,12 @@ fn read_currency(code: Str) -> Currency {
   Currency.of(code) else fail Invalid { message: "\"{code}\" isn't a currency code, such as EUR" }
 }
 
-// Whether each plan has its entry's target and savings, each against the plan that it names.
+// Whether each plan has its entry's amount and savings, each against the plan that it names.
 spec fn are_read_from(plans: [Plan], entries: [PlanEntry]) -> Bool {
   plans.size == entries.size and every at, entry in entries {
-    Plan { name, target, savings } = plans[at]
+    Plan { name, keep, savings } = plans[at]
     name == entry.name
-      and target == entry.keep
+      and keep == entry.keep
       and savings.size == entry.savings.size
       and every index, given in entry.savings {
         Saving { percent, times, versus } = savings[index]
@@ -166,7 +166,7 @@ fn read_plans(entries: [PlanEntry]) -> Plans {
       Saving { percent: saving.percent, times: saving.times, versus }
     })
 
-    plans.push(Plan { name: entry.name, target: entry.keep, savings })
+    plans.push(Plan { name: entry.name, keep: entry.keep, savings })
   }
 
   plans

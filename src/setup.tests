@@ -16,7 +16,7 @@ test "plans and the tolerance are read" {
   policy = read(setup_text).policy
   expect policy.tolerance == Tolerance { below: 6, above: 10 }
   expect policy.plans[1]
-    == Plan { name: "yearly", target: 34, savings: [Saving { percent: 30, times: 12, versus: 0 }] }
+    == Plan { name: "yearly", keep: 34, savings: [Saving { percent: 30, times: 12, versus: 0 }] }
 }
 
 test "tax that's added at checkout costs nothing, and a country can have its own fee" {
