@@ -3,7 +3,7 @@ import ./countries { Country, Quote }
 import ./endings { has_ending, permits }
 import ./ladder { gives_savings }
 import ./money { Price }
-import ./policy { Policy, is_tolerable }
+import ./policy { Policy }
 import ./proceeds { Kept }
 import ./savings { Saving, really_saves }
 
@@ -23,7 +23,7 @@ pub spec fn meets_all(policy: Policy, country: Country, prices: [Price]) -> Bool
 
 spec fn plan_meets_all(policy: Policy, country: Country, prices: [Price], at: Int) -> Bool {
   has_ending(country.endings, prices[at])
-    and is_tolerable(country.keeps(prices[at]), country.aim(policy.plans[at]), policy.tolerance)
+    and country.accepts(policy, policy.plans[at], country.keeps(prices[at]))
     and gives_savings(policy.plans, prices, at)
 }
 
@@ -35,15 +35,15 @@ pub spec fn Breach.is_true(
   prices: [Price],
   at: Int,
 ) -> Bool {
-  (kept, target) = (country.keeps(prices[at]), country.aim(policy.plans[at]))
+  (kept, own) = (country.keeps(prices[at]), policy.plans[at])
   match self {
     :ending => not has_ending(country.endings, prices[at])
     :keeps_too_little(least) => kept < least
-      and is_tolerable(least, target, policy.tolerance)
-      and not is_tolerable(least - 1, target, policy.tolerance)
+      and country.accepts(policy, own, least)
+      and not country.accepts(policy, own, least - 1)
     :keeps_too_much(most) => kept > most
-      and is_tolerable(most, target, policy.tolerance)
-      and not is_tolerable(most + 1, target, policy.tolerance)
+      and country.accepts(policy, own, most)
+      and not country.accepts(policy, own, most + 1)
     :saves_too_little(Shortfall { plan, saving, price, versus_price }) => (at == plan
         or at == saving.versus)
       and prices.get(plan) == price
@@ -112,7 +112,7 @@ fn own_breaches(policy: Policy, country: Country, prices: [Price], at: Size) -> 
 
   plan = policy.plans[at]
   Quote { price, kept } = country.quote(prices[at])
-  band = policy.tolerance.band(country.target(plan))
+  band = country.band(policy, plan)
   var found = List<Breach>()
   if not permits(country.endings, price) { found.push(:ending) }
   if kept < band.least { found.push(:keeps_too_little(band.least)) }

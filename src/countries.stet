@@ -3,10 +3,17 @@
 import ./endings { Ending, at_or_below, has_ending, midway }
 import ./ladder { Plan, Span }
 import ./money { Currency, Price, max_price }
-import ./policy { Band, Target }
+import ./policy { Band, Policy, Target, Tolerance, is_tolerable }
 import ./proceeds { Kept, Proceeds, Terms, amount_kept }
+import ./regions { Region, full_level, rounded_share, target_at }
 
-pub data Country { name: Text, currency: Currency, endings: List<Ending>, terms: Terms }
+pub data Country {
+  name: Text,
+  currency: Currency,
+  endings: List<Ending>,
+  terms: Terms,
+  region: Region? = none,
+}
 
 pub spec fn have_own_names(countries: [Country]) -> Bool {
   every at, country in countries {
@@ -25,12 +32,34 @@ pub spec fn Country.keeps(self, price: Price) -> Int {
 }
 
 // What she'd like to keep of a plan's price here.
-pub spec fn Country.aim(self, plan: Plan) -> Int { plan.keep.units }
+pub spec fn Country.aim(self, plan: Plan) -> Int {
+  if @region is some(region) { rounded_share(plan.keep, region.level) } else { plan.keep.units }
+}
 
 pub fn Country.target(self, plan: Plan) -> Target {
   claim result == @aim(plan)
 
-  plan.keep.units
+  target_at(plan.keep, @region?.level else full_level)
+}
+
+// Whether she'd accept keeping this much of a plan's price here.
+pub spec fn Country.accepts(self, policy: Policy, plan: Plan, kept: Int) -> Bool {
+  match @region {
+    some(Region { tolerance: some(own), .. }) => is_tolerable(kept, @aim(plan), own)
+    else => is_tolerable(kept, @aim(plan), policy.tolerance)
+  }
+}
+
+pub fn Country.tolerance(self, policy: Policy) -> Tolerance {
+  @region?.tolerance else policy.tolerance
+}
+
+pub fn Country.band(self, policy: Policy, plan: Plan) -> Band {
+  claim every kept: Kept {
+    (result.least <= kept <= result.most) == @accepts(policy, plan, kept)
+  }
+
+  @tolerance(policy).band(@target(plan))
 }
 
 // Whether a price is in the span, and has a permitted ending.

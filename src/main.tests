@@ -476,3 +476,95 @@ test "the worst miss is the smallest with four plans" with scenarios {
     expect run_command("setup rates --out list") == CommandResult { stdout }
   })
 }
+
+const markets_setup = `
+  {
+    "home_currency": "USD",
+    "store_fee_percent": 15,
+    "tolerance": {"below_percent": 8, "above_percent": 12},
+    "plans": [
+      {"name": "monthly", "keep": 4.25},
+      {"name": "yearly", "keep": 34, "savings": [{"percent": 30, "times": 12, "versus": "monthly"}]},
+      {"name": "family", "keep": 7.65, "savings": [{"percent": 50, "times": 4, "versus": "monthly"}]}
+    ],
+    "regions": [
+      {"name": "emerging", "level_percent": 40, "tolerance": {"below_percent": 15, "above_percent": 20}},
+      {"name": "premium", "level_percent": 120}
+    ],
+    "endings": {
+      "BRL": [".90"], "CHF": [".00", ".50"], "EUR": [".49", ".99"],
+      "INR": ["49", "99"], "JPY": ["00", "80"], "USD": [".49", ".99"]
+    },
+    "countries": [COUNTRIES]
+  }
+  `
+
+const brazil = `"name": "Brazil", "currency": "BRL", "tax_percent": 0`
+const india = `"name": "India", "currency": "INR", "tax_percent": 18`
+const japan = `"name": "Japan", "currency": "JPY", "tax_percent": 10`
+const switzerland = `"name": "Switzerland", "currency": "CHF", "tax_percent": 8.1`
+const us = `"name": "United States", "currency": "USD", "tax_percent": 7.5, "tax_in_price": false`
+
+const emerging = `, "region": "emerging"`
+const premium = `, "region": "premium"`
+
+const us_list = """
+  country,plan,currency,price
+  United States,monthly,USD,4.99
+  United States,yearly,USD,39.99
+  United States,family,USD,8.99
+
+  """
+
+// Prices the countries that have these fields, and saves the list as "new".
+fn run_markets(countries: [Text], current: Str? = none) -> CommandResult {
+  setup = markets_setup.replace("COUNTRIES", countries.map(fields => "\{{fields}}").join(", "))
+  write_file("setup", setup)
+  write_file("rates", "currency,rate\nBRL,6.2\nCHF,0.82\nEUR,0.88\nINR,88.2\nJPY,150\n")
+  write_file("list", current else return run_command("setup rates --out new"))
+  run_command("setup rates --current list --out new")
+}
+
+test "a region's countries have its level and its tolerance" with scenarios {
+  current = us_list + "India,monthly,INR,499.00\nIndia,yearly,INR,4149.00\nIndia,family,INR,949.00"
+  stdout = """
+    United States (USD)
+      monthly   4.99  keeps   4.2400 USD  unchanged
+      yearly   39.99  keeps  33.9900 USD  unchanged
+      family    8.99  keeps   7.6400 USD  unchanged
+      Claim for yearly: Save 33% compared with 12 × monthly
+      Claim for family: Save 54% compared with 4 × monthly
+
+    India (INR), emerging at 40%
+      monthly   199.00  keeps   1.6251 USD  was 499.00
+      yearly   1649.00  keeps  13.4675 USD  was 4149.00
+      family    349.00  keeps   2.8503 USD  was 949.00
+      Claim for yearly: Save 30% compared with 12 × monthly
+      Claim for family: Save 56% compared with 4 × monthly
+      Why monthly changed: 499.00 keeps 4.0753 USD, over the maximum of 2.0400 USD
+      Why yearly changed: 4149.00 keeps 33.8852 USD, over the maximum of 16.3200 USD
+      Why family changed: 949.00 keeps 7.7505 USD, over the maximum of 3.6720 USD
+
+    Switzerland (CHF), premium at 120%
+      monthly   5.50  keeps   5.2804 USD  new
+      yearly   42.50  keeps  40.7560 USD  new
+      family    9.50  keeps   9.1097 USD  new
+      Claim for yearly: Save 35% compared with 12 × monthly
+      Claim for family: Save 56% compared with 4 × monthly
+
+    Countries: 1 unchanged, 2 with new prices, 0 with no prices
+
+    """
+  with_tool(() => {
+    expect run_markets([us, india + emerging, switzerland + premium], current)
+      == CommandResult { stdout }
+  })
+}
+
+test "an unknown region is refused" with scenarios {
+  with_tool(() => {
+    expect run_markets([india + `, "region": "asia"`])
+      == refused(`setup: India is in "asia", which isn't a listed region`)
+    expect read_file("new") is none
+  })
+}

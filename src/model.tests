@@ -7,6 +7,7 @@ import ./ladder { Amount, Plan }
 import ./money { Percent, Price, max_price }
 import ./policy { Policy, Tolerance }
 import ./proceeds { Proceeds, TenPlaces, Terms }
+import ./regions { Region }
 import ./savings { Saving }
 
 // The prices are in yen, so that an ending is just the end of a number's text.
@@ -47,8 +48,26 @@ pub fn generate(seed: u64, plan_count: PlanCount = 3) -> Case {
   }
 }
 
+// A case whose country has terms of its own.
+pub fn generate_market(seed: u64, plan_count: PlanCount = 3) -> Case {
+  var case = generate(seed, plan_count), rng = random.new(~seed)
+  if rng.below(4) > 0 {
+    own = Tolerance { below: Percent(rng.below(30)), above: Percent(rng.below(30)) }
+    tolerance: Tolerance? = if rng.below(2) == 0 { own } else { none }
+    case.country.region = Region { name: "asia", level: 1 + rng.below(200), tolerance }
+  }
+
+  case
+}
+
+fn Case.target(self, at: Size) -> Int {
+  level = @country.region?.level else 100
+  (@policy.plans[at].keep.units * level).ceil_div(100)
+}
+
 fn Case.candidates(self, at: Size) -> List<Quote> {
-  target = @policy.plans[at].keep.units
+  target = @target(at)
+  tolerance = @country.region?.tolerance else @policy.tolerance
   var found = List<Quote>()
   for price in 1..=max_price {
     if not @endings.any(ending => "{price}".ends_with(ending)) { continue }
@@ -56,8 +75,8 @@ fn Case.candidates(self, at: Size) -> List<Quote> {
     gain = (kept - target) * 1_000_000
 
     // A higher price never keeps less, as `higher_never_keeps_less` proves.
-    if gain > target * @policy.tolerance.above.units { break }
-    if gain >= -target * @policy.tolerance.below.units { found.push(Quote { price, kept }) }
+    if gain > target * tolerance.above.units { break }
+    if gain >= -target * tolerance.below.units { found.push(Quote { price, kept }) }
   }
 
   found
@@ -95,7 +114,7 @@ fn Case.rank(self, quotes: [Quote], current: [Price?]) -> List<Int> {
     stays = current[at] == quote.price
     changes.push(if stays { 0 } else { 1 })
     if stays { continue }
-    target = @policy.plans[at].keep.units
+    target = @target(at)
     miss = Int(quote.kept - target).abs()
     worst = max(worst, (miss * 1_000_000).ceil_div(target))
     in_turn.extend([miss, quote.price])

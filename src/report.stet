@@ -89,7 +89,7 @@ fn Section.unpriced(self, obstacle: Obstacle) -> Text {
   plan = @policy.plans[obstacle.plan]
   match obstacle.cause {
     :no_candidate(neighbors) => {
-      band = @policy.tolerance.band(@country.target(plan))
+      band = @country.band(@policy, plan)
       wanted = "{@home(band.least)} to {@home(band.most)}"
       nearest = neighbors.map(quote => "{@local(quote.price)} would keep {@home(quote.kept)}")
       @under_heading(["NO PRICES: no permitted price for {plan.name} keeps {wanted}"] + nearest)
@@ -118,7 +118,15 @@ fn Section.under_heading(self, lines: [Text]) -> Text {
   claim if lines.first() is some(first) { result.starts_with(@heading_words() + first) }
 
   proof join_starts_with_first(lines, "\n  ")
-  "{@country.name} ({@country.currency.code})\n  {lines.join("\n  ")}\n\n"
+  "{@heading()}\n  {lines.join("\n  ")}\n\n"
+}
+
+fn Section.heading(self) -> Text {
+  claim @heading_words() == result.bytes + "\n  "
+
+  title = "{@country.name} ({@country.currency.code})"
+  region = @country.region else return title
+  "{title}, {region.name} at {region.level}%"
 }
 
 fn Section.label(self, status: Status) -> Text {

@@ -53,7 +53,13 @@ spec fn Section.shows(self, text: Str, verdict: Verdict) -> Bool {
 }
 
 spec fn Section.heading_words(self) -> [u8] {
-  "{@country.name} ({@country.currency.code})\n  ".bytes
+  opaque
+
+  title = "{@country.name} ({@country.currency.code})".bytes
+  match @country.region {
+    none => title + "\n  "
+    some(region) => title + ", {region.name} at {region.level}%\n  "
+  }
 }
 
 spec fn Section.is_row_of(self, row: [Text], plan: Plan, rung: Rung) -> Bool {

@@ -172,7 +172,7 @@ spec fn are_candidates(policy: Policy, country: Country, spans: [Span]) -> Bool 
     every price: Price {
       country.allows(span, price)
         == (has_ending(country.endings, price)
-          and is_tolerable(country.keeps(price), country.aim(policy.plans[at]), policy.tolerance))
+          and country.accepts(policy, policy.plans[at], country.keeps(price)))
     }
   }
 }
@@ -193,7 +193,7 @@ fn candidate_spans(policy: Policy, country: Country) -> List<Span> {
   for at, plan in policy.plans {
     invariant spans.size == at and are_candidates(policy, country, spans)
 
-    band = policy.tolerance.band(country.target(plan))
+    band = country.band(policy, plan)
     span = country.candidates(all_prices, band)
       else fail Obstacle { plan: at, cause: :no_candidate(neighbors(country, band)) }
     spans.push(span)
@@ -338,7 +338,7 @@ fn tighten(policy: Policy, country: Country, held: [Bool], edit spans: List<Span
     worst >= 0 and are_tightened(policy.plans, country, held, old spans, spans, worst - 1, worst)
   }
 
-  Tolerance { below, above } = policy.tolerance
+  Tolerance { below, above } = country.tolerance(policy)
   var too_tight = -1, enough = max(below.units, above.units)
   while too_tight + 1 < enough {
     invariant -1 <= too_tight < enough

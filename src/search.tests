@@ -66,6 +66,14 @@ test "the search agrees with trying every combination" (seed: u64, prices_seed: 
   }
 }
 
+test "it agrees in a market that has its own terms" (seed: u64, prices_seed: u64?) {
+  for plan_count in 1..=4 {
+    case = model.generate_market(seed, plan_count)
+    current = if prices_seed is some(given) { case.current_prices(given) } else { case.no_prices() }
+    expect_same_as_model(case, current)
+  }
+}
+
 // Few drawn cases have a worst miss that's both beyond the narrower side and worth sharing.
 test "it agrees when one side of the tolerance is much narrower" {
   tolerance = each(Tolerance { below: 24, above: 6 }, Tolerance { below: 6, above: 24 })

@@ -8,6 +8,7 @@ import ./ladder { Keep, Plan, Plans }
 import ./money { Currency }
 import ./policy { PercentAbove, PercentBelow, Policy, Tolerance }
 import ./proceeds { Fee, Rate, Tax, Terms }
+import ./regions { Level, Region }
 import ./savings { Saving, Times, WholePercent }
 
 // A price list is matched to the setup by these names, and its cells are trimmed.
@@ -22,6 +23,7 @@ data SetupFile is Json {
   store_fee_percent: Fee,
   tolerance: ToleranceEntry,
   plans: List<PlanEntry>,
+  regions: List<RegionEntry> = [],
   endings: Map<Text, List<Text>>,
   countries: List<CountryEntry>,
 }
@@ -29,6 +31,7 @@ data SetupFile is Json {
 data ToleranceEntry { below_percent: PercentBelow, above_percent: PercentAbove }
 data PlanEntry { name: Name, keep: Keep, savings: List<SavingEntry> = [] }
 data SavingEntry { percent: WholePercent, times: Times, versus: Text }
+data RegionEntry { name: Name, level_percent: Level, tolerance: ToleranceEntry? }
 
 data CountryEntry {
   name: Name,
@@ -36,11 +39,13 @@ data CountryEntry {
   tax_percent: Tax,
   tax_in_price: Bool = true,
   store_fee_percent: Fee?,
+  region: Text?,
 }
 
 pub type Setup { pub readonly policy: Policy, file: SetupFile }
   claim are_distinct(@file.plans.map(plan => plan.name[..]))
   claim are_distinct(@file.countries.map(country => country.name[..]))
+  claim are_distinct(@file.regions.map(region => region.name[..]))
   claim are_read_from(@policy.plans, @file.plans)
 
 pub spec fn Setup.is_from(self, text: Str) -> Bool {
@@ -55,14 +60,12 @@ pub fn read(text: Str) -> Setup {
   if file.countries.is_empty() { fail Invalid { message: "there are no countries" } }
   check_distinct(file.plans.map(plan => plan.name[..]))
   check_distinct(file.countries.map(country => country.name[..]))
+  check_distinct(file.regions.map(region => region.name[..]))
 
   policy = Policy {
     home: read_currency(file.home_currency),
     plans: read_plans(file.plans),
-    tolerance: Tolerance {
-      below: file.tolerance.below_percent,
-      above: file.tolerance.above_percent,
-    },
+    tolerance: read_tolerance(file.tolerance),
   }
 
   Setup { policy, file }
@@ -72,19 +75,20 @@ pub fn Setup.currency_codes(self) -> List<Str> {
   @file.countries.map(country => country.currency[..])
 }
 
-// Whether these are all of the setup's countries, each with its own currency and its endings.
+// Whether these are all of the setup's countries, each with its own currency, endings and region.
 pub spec fn Setup.has_countries(self, countries: [Country]) -> Bool {
   countries.size == @file.countries.size and every at, entry in @file.countries {
-    Country { name, currency, endings, .. } = countries[at]
+    Country { name, currency, endings, region, .. } = countries[at]
     name == entry.name
       and currency.code == entry.currency
       and @file.endings.get(entry.currency) is some(texts)
       and endings.size == texts.size
       and every index, text in texts { Ending.read(text, currency) == endings[index] }
+      and entry.has_region(region, @file.regions)
   }
 }
 
-// Gives each country its endings and today's rate.
+// Gives each country its endings, its region and today's rate.
 pub fn Setup.countries(self, rates: Map<Text, Rate>) -> List<Country> {
   claim if succeeds { @has_countries(result) and have_own_names(result) }
   claim if succeeds {
@@ -102,7 +106,8 @@ pub fn Setup.countries(self, rates: Map<Text, Rate>) -> List<Country> {
       rate,
     }
 
-    Country { name: entry.name, currency, endings, terms }
+    region = read_region(entry, @file.regions)
+    Country { name: entry.name, currency, endings, terms, region }
   })
 }
 
@@ -134,6 +139,30 @@ fn check_distinct(names: [Str]) {
 
 fn read_currency(code: Str) -> Currency {
   Currency.of(code) else fail Invalid { message: "\"{code}\" isn't a currency code, such as EUR" }
+}
+
+fn read_tolerance(entry: ToleranceEntry) -> Tolerance {
+  Tolerance { below: entry.below_percent, above: entry.above_percent }
+}
+
+// Whether this is the region that a country names, with that region's own level and tolerance.
+spec fn CountryEntry.has_region(self, found: Region?, entries: [RegionEntry]) -> Bool {
+  region = found else return @region is none
+  @region == region.name and any entry in entries {
+    entry.name == region.name
+      and entry.level_percent == region.level
+      and entry.tolerance?.below_percent == region.tolerance?.below
+      and entry.tolerance?.above_percent == region.tolerance?.above
+  }
+}
+
+fn read_region(country: CountryEntry, entries: [RegionEntry]) -> Region? {
+  claim if succeeds { country.has_region(result, entries) }
+
+  name = try country.region
+  entry = entries.first_where(region => region.name == name)
+    else fail Invalid { message: "{country.name} is in \"{name}\", which isn't a listed region" }
+  Region { name, level: entry.level_percent, tolerance: entry.tolerance.map(read_tolerance) }
 }
 
 // Whether each plan has its entry's amount and savings, each against the plan that it names.

@@ -7,8 +7,8 @@ fn countries_in(text: Str) -> List<Country> {
 }
 
 // Returns the message for the setup with this edit.
-fn refusal(from: Str, to: Str) -> Text {
-  _ = countries_in(setup_text.replace(from, to)) catch e { return e.message }
+fn refusal(from: Str, to: Str, text: Str = setup_text) -> Text {
+  _ = countries_in(text.replace(from, to)) catch e { return e.message }
   "accepted"
 }
 
@@ -55,4 +55,53 @@ test "a value that's out of range or misspelled is refused, with its line" {
 test "a damaged setup doesn't cause a panic" (position: u16, damage: Char) {
   at = Int(position) % setup_text.size
   _ = countries_in("{setup_text[..at]}{damage}{setup_text[at + 1..]}") catch _ {}
+}
+
+const markets_text = `
+  {
+    "home_currency": "USD",
+    "store_fee_percent": 15,
+    "tolerance": {"below_percent": 6, "above_percent": 10},
+    "plans": [{"name": "monthly", "keep": 4.25}, {"name": "yearly", "keep": 34}],
+    "regions": [
+      {"name": "spare", "level_percent": 120, "tolerance": {"below_percent": 7, "above_percent": 9}},
+      {"name": "asia", "level_percent": 80}
+    ],
+    "endings": {"USD": [".99"], "JPY": ["00", "80"]},
+    "countries": [
+      {"name": "United States", "currency": "USD", "tax_percent": 0},
+      {"name": "Japan", "currency": "JPY", "tax_percent": 10, "region": "asia"}
+    ]
+  }
+  `
+
+test "a country has the region that it names" {
+  expect countries_in(markets_text).map(country => country.region)
+    is [none, some(Region { name: "asia", level: 80, tolerance: none })]
+  moved = countries_in(markets_text.replace(`"region": "asia"`, `"region": "spare"`))
+  expect moved[1].region?.tolerance == Tolerance { below: 7, above: 9 }
+}
+
+test "a mistake in a region is refused, even if no country uses it" {
+  (from, to) = each(
+    ("120", "0"),
+    ("120", "201"),
+    ("120", "40.5"),
+    (": 7,", ": 100,"),
+    (": 9", ": -1"),
+    ("spare", ""),
+    ("spare", "spare "),
+    ("spare", `sp\nare`),
+  )
+  expect refusal(from, to, markets_text).starts_with("line 7: ")
+}
+
+test "a level can be at either end of its range" {
+  expect refusal("120", each("1", "200"), markets_text) == "accepted"
+}
+
+test "a region that's repeated or unknown is refused by name" {
+  expect refusal("spare", "asia", markets_text) == "asia is listed twice"
+  expect refusal(`"region": "asia"`, `"region": "Asia"`, markets_text)
+    == `Japan is in "Asia", which isn't a listed region`
 }
