@@ -1,7 +1,7 @@
 // The developer's constraints on a ladder, and which of them a given ladder breaks.
 import ./countries { Country, Quote }
 import ./endings { has_ending, permits }
-import ./ladder { gives_savings }
+import ./ladder { Keep, gives_savings }
 import ./money { Price }
 import ./policy { Policy }
 import ./proceeds { Kept }
@@ -12,6 +12,7 @@ pub data Shortfall { plan: Size, saving: Saving, price: Price, versus_price: Pri
 
 pub type Breach =
   | ending
+  | under_floor(Keep)
   | keeps_too_little(least: Kept)
   | keeps_too_much(most: Kept)
   | saves_too_little(Shortfall)
@@ -38,7 +39,9 @@ pub spec fn Breach.is_true(
   (kept, own) = (country.keeps(prices[at]), policy.plans[at])
   match self {
     :ending => not has_ending(country.endings, prices[at])
+    :under_floor(floor) => own.floor == floor and kept < floor.units
     :keeps_too_little(least) => kept < least
+      and own.clears_floor(kept)
       and country.accepts(policy, own, least)
       and not country.accepts(policy, own, least - 1)
     :keeps_too_much(most) => kept > most
@@ -115,7 +118,12 @@ fn own_breaches(policy: Policy, country: Country, prices: [Price], at: Size) -> 
   band = country.band(policy, plan)
   var found = List<Breach>()
   if not permits(country.endings, price) { found.push(:ending) }
-  if kept < band.least { found.push(:keeps_too_little(band.least)) }
+  if plan.missed_floor(kept) is some(floor) {
+    found.push(:under_floor(floor))
+  } else if kept < band.least {
+    found.push(:keeps_too_little(band.least))
+  }
+
   if kept > band.most { found.push(:keeps_too_much(band.most)) }
   for saving in plan.savings {
     versus_price = prices[saving.versus]

@@ -44,7 +44,7 @@ pub fn Country.target(self, plan: Plan) -> Target {
 
 // Whether she'd accept keeping this much of a plan's price here.
 pub spec fn Country.accepts(self, policy: Policy, plan: Plan, kept: Int) -> Bool {
-  match @region {
+  plan.clears_floor(kept) and match @region {
     some(Region { tolerance: some(own), .. }) => is_tolerable(kept, @aim(plan), own)
     else => is_tolerable(kept, @aim(plan), policy.tolerance)
   }
@@ -59,7 +59,9 @@ pub fn Country.band(self, policy: Policy, plan: Plan) -> Band {
     (result.least <= kept <= result.most) == @accepts(policy, plan, kept)
   }
 
-  @tolerance(policy).band(@target(plan))
+  band = @tolerance(policy).band(@target(plan))
+  floor = plan.missed_floor(band.least) else return band
+  Band { ..band, least: floor.units }
 }
 
 // Whether a price is in the span, and has a permitted ending.

@@ -113,6 +113,13 @@ pub fn decide(policy: Policy, country: Country, current: [Price?]) -> List<Rung>
     }
   }
 
+  // She never sells below her costs.
+  claim if succeeds {
+    every at, rung in result {
+      if policy.plans[at].floor is some(floor) { country.keeps(rung.quote.price) >= floor.units }
+    }
+  }
+
   // Current prices stay while they meet every constraint.
   claim if meets_all(policy, country, current.filter_map(price => price)) {
     succeeds and every at, rung in result {

@@ -516,9 +516,18 @@ const us_list = """
 
   """
 
-// Prices the countries that have these fields, and saves the list as "new".
-fn run_markets(countries: [Text], current: Str? = none) -> CommandResult {
-  setup = markets_setup.replace("COUNTRIES", countries.map(fields => "\{{fields}}").join(", "))
+// Prices the countries that have these fields, and saves the list as "new". Each floor comes
+// after its plan's name.
+fn run_markets(
+  countries: [Text],
+  current: Str? = none,
+  floors: [(Str, Str)] = [],
+) -> CommandResult {
+  var setup = markets_setup.replace("COUNTRIES", countries.map(fields => "\{{fields}}").join(", "))
+  for (plan, floor) in floors {
+    setup = setup.replace("\"{plan}\", ", "\"{plan}\", \"floor\": {floor}, ")
+  }
+
   write_file("setup", setup)
   write_file("rates", "currency,rate\nBRL,6.2\nCHF,0.82\nEUR,0.88\nINR,88.2\nJPY,150\n")
   write_file("list", current else return run_command("setup rates --out new"))
@@ -566,5 +575,33 @@ test "an unknown region is refused" with scenarios {
     expect run_markets([india + `, "region": "asia"`])
       == refused(`setup: India is in "asia", which isn't a listed region`)
     expect read_file("new") is none
+  })
+}
+
+test "a current price that's within the tolerance changes if it's under the floor" with scenarios {
+  current =
+    japan_list + "Brazil,monthly,BRL,10.90\nBrazil,yearly,BRL,86.90\nBrazil,family,BRL,19.90"
+  stdout = """
+    Japan (JPY)
+      monthly   800  keeps   4.1200 USD  unchanged
+      yearly   6600  keeps  34.0000 USD  unchanged
+      family   1480  keeps   7.6200 USD  unchanged
+      Claim for yearly: Save 31% compared with 12 × monthly
+      Claim for family: Save 53% compared with 4 × monthly
+
+    Brazil (BRL), emerging at 40%
+      monthly  10.90  keeps   1.4935 USD  unchanged
+      yearly   86.90  keeps  11.9129 USD  unchanged
+      family   20.90  keeps   2.8645 USD  was 19.90
+      Claim for yearly: Save 33% compared with 12 × monthly
+      Claim for family: Save 52% compared with 4 × monthly
+      Why family changed: 19.90 keeps 2.7274 USD, under the floor of 2.7500 USD
+
+    Countries: 1 unchanged, 1 with new prices, 0 with no prices
+
+    """
+  with_tool(() => {
+    expect run_markets([japan, brazil + emerging], current, [("family", "2.75")])
+      == CommandResult { stdout }
   })
 }

@@ -51,6 +51,12 @@ pub fn generate(seed: u64, plan_count: PlanCount = 3) -> Case {
 // A case whose country has terms of its own.
 pub fn generate_market(seed: u64, plan_count: PlanCount = 3) -> Case {
   var case = generate(seed, plan_count), rng = random.new(~seed)
+  for at in 0..plan_count {
+    percent = if rng.below(2) == 0 { 1 + rng.below(100) } else { 100 - rng.below(10) }
+    floor = Amount.units(case.policy.plans[at].keep.units * percent / 100)
+    if rng.below(3) == 0 { case.policy.plans[at].floor = floor }
+  }
+
   if rng.below(4) > 0 {
     own = Tolerance { below: Percent(rng.below(30)), above: Percent(rng.below(30)) }
     tolerance: Tolerance? = if rng.below(2) == 0 { own } else { none }
@@ -76,6 +82,7 @@ fn Case.candidates(self, at: Size) -> List<Quote> {
 
     // A higher price never keeps less, as `higher_never_keeps_less` proves.
     if gain > target * tolerance.above.units { break }
+    if @policy.plans[at].floor is some(floor) and kept < floor.units { continue }
     if gain >= -target * tolerance.below.units { found.push(Quote { price, kept }) }
   }
 

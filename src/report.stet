@@ -144,6 +144,7 @@ fn Section.explain(self, breach: Breach, from: Quote) -> Text {
   keeps = "{@local(price)} keeps {@home(kept)}"
   match breach {
     :ending => "{@local(price)} doesn't have a permitted ending"
+    :under_floor(floor) => "{keeps}, under the floor of {@home(floor.units)}"
     :keeps_too_little(least) => "{keeps}, under the minimum of {@home(least)}"
     :keeps_too_much(most) => "{keeps}, over the maximum of {@home(most)}"
     :saves_too_little(short) =>

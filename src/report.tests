@@ -45,6 +45,17 @@ test "a band that holds no price is shown with its neighbors" {
     """
 }
 
+test "a floor takes the minimum's place in NO PRICES, if it's higher" {
+  expect report_on([Plan { name: "monthly", keep: 1.05, floor: 1 }], [99]).trim() == """
+    Freeport (EUR)
+      NO PRICES: no permitted price for monthly keeps 1.0000 USD to 1.1550 USD
+      0.99 would keep 0.9900 USD
+      1.49 would keep 1.4900 USD
+    """
+  expect report_on([Plan { name: "monthly", keep: 1.25, floor: 1 }], [99])
+    .contains("keeps 1.1250 USD to 1.3750 USD")
+}
+
 test "a saving that's out of reach is shown with the best that's possible" {
   expect report_on(three_plans(5, 55, 9)).trim() == """
     Freeport (EUR)

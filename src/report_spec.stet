@@ -96,6 +96,7 @@ spec fn Section.reason_words(self, reason: Breach, from: Quote) -> [u8] {
   keeps = @price_words(from.price) + " keeps " + @kept_words(from.kept)
   match reason {
     :ending => @price_words(from.price) + " doesn't have a permitted ending"
+    :under_floor(floor) => keeps + ", under the floor of " + @kept_words(floor.units)
     :keeps_too_little(least) => keeps + ", under the minimum of " + @kept_words(least)
     :keeps_too_much(most) => keeps + ", over the maximum of " + @kept_words(most)
     :saves_too_little(short) =>

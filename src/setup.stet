@@ -29,7 +29,7 @@ data SetupFile is Json {
 }
 
 data ToleranceEntry { below_percent: PercentBelow, above_percent: PercentAbove }
-data PlanEntry { name: Name, keep: Keep, savings: List<SavingEntry> = [] }
+data PlanEntry { name: Name, keep: Keep, floor: Keep?, savings: List<SavingEntry> = [] }
 data SavingEntry { percent: WholePercent, times: Times, versus: Text }
 data RegionEntry { name: Name, level_percent: Level, tolerance: ToleranceEntry? }
 
@@ -165,12 +165,13 @@ fn read_region(country: CountryEntry, entries: [RegionEntry]) -> Region? {
   Region { name, level: entry.level_percent, tolerance: entry.tolerance.map(read_tolerance) }
 }
 
-// Whether each plan has its entry's amount and savings, each against the plan that it names.
+// Whether each plan has its entry's amounts and savings, each against the plan that it names.
 spec fn are_read_from(plans: [Plan], entries: [PlanEntry]) -> Bool {
   plans.size == entries.size and every at, entry in entries {
-    Plan { name, keep, savings } = plans[at]
+    Plan { name, keep, floor, savings } = plans[at]
     name == entry.name
       and keep == entry.keep
+      and floor == entry.floor
       and savings.size == entry.savings.size
       and every index, given in entry.savings {
         Saving { percent, times, versus } = savings[index]
@@ -187,6 +188,10 @@ fn read_plans(entries: [PlanEntry]) -> Plans {
 
   var plans = List<Plan>()
   for entry in entries {
+    if entry.floor is some(floor) and floor > entry.keep {
+      fail Invalid { message: "{entry.name} has a floor that's more than its keep" }
+    }
+
     savings = entry.savings.map(saving => {
       versus = plans.find_where(plan => plan.name == saving.versus) else fail Invalid {
         message: "{entry.name} is compared with {saving.versus}, which isn't an earlier plan",
@@ -195,7 +200,7 @@ fn read_plans(entries: [PlanEntry]) -> Plans {
       Saving { percent: saving.percent, times: saving.times, versus }
     })
 
-    plans.push(Plan { name: entry.name, keep: entry.keep, savings })
+    plans.push(Plan { name: entry.name, keep: entry.keep, floor: entry.floor, savings })
   }
 
   plans

@@ -105,3 +105,9 @@ test "a region that's repeated or unknown is refused by name" {
   expect refusal(`"region": "asia"`, `"region": "Asia"`, markets_text)
     == `Japan is in "Asia", which isn't a listed region`
 }
+
+test "a floor is above zero, no more than keep, and has up to four decimals" {
+  expect refusal("4.25", `4.25, "floor": ` + each("0.0001", "4.25")) == "accepted"
+  expect refusal("4.25", `4.25, "floor": ` + each("0", "-1", "1.00001")).starts_with("line 6: ")
+  expect refusal("4.25", `4.25, "floor": 4.2501`) == "monthly has a floor that's more than its keep"
+}
