@@ -605,3 +605,29 @@ test "a current price that's within the tolerance changes if it's under the floo
       == CommandResult { stdout }
   })
 }
+
+test "one plan's floor raises a region's whole ladder" with scenarios {
+  floors = [("monthly", "1.5"), ("yearly", "17"), ("family", "3")]
+  stdout = """
+    India (INR), emerging at 55% (raised from 40%)
+      monthly   299.00  keeps   2.4419 USD  new
+      yearly   2299.00  keeps  18.7761 USD  new
+      family    499.00  keeps   4.0753 USD  new
+      Claim for yearly: Save 35% compared with 12 × monthly
+      Claim for family: Save 58% compared with 4 × monthly
+
+    Switzerland (CHF), premium at 120%
+      monthly   5.50  keeps   5.2804 USD  new
+      yearly   42.50  keeps  40.7560 USD  new
+      family    9.50  keeps   9.1097 USD  new
+      Claim for yearly: Save 35% compared with 12 × monthly
+      Claim for family: Save 56% compared with 4 × monthly
+
+    Countries: 0 unchanged, 2 with new prices, 0 with no prices
+
+    """
+  with_tool(() => {
+    expect run_markets([india + emerging, switzerland + premium], none, floors)
+      == CommandResult { stdout }
+  })
+}

@@ -7,7 +7,7 @@ import ./ladder { Amount, Plan }
 import ./money { Percent, Price, max_price }
 import ./policy { Policy, Tolerance }
 import ./proceeds { Proceeds, TenPlaces, Terms }
-import ./regions { Region }
+import ./regions { Region, raise_for_floors }
 import ./savings { Saving }
 
 // The prices are in yen, so that an ending is just the end of a number's text.
@@ -60,15 +60,25 @@ pub fn generate_market(seed: u64, plan_count: PlanCount = 3) -> Case {
   if rng.below(4) > 0 {
     own = Tolerance { below: Percent(rng.below(30)), above: Percent(rng.below(30)) }
     tolerance: Tolerance? = if rng.below(2) == 0 { own } else { none }
-    case.country.region = Region { name: "asia", level: 1 + rng.below(200), tolerance }
+    asked = 1 + rng.below(200)
+    level = raise_for_floors(case.policy.plans, asked)
+    case.country.region = Region { name: "asia", asked, level, tolerance }
   }
 
   case
 }
 
+fn scaled(plan: Plan, level: Int) -> Int { (plan.keep.units * level).ceil_div(100) }
+
+fn is_cramped(plan: Plan, level: Int) -> Bool {
+  plan.floor is some(floor) and (scaled(plan, level) - floor.units) * 10 < floor.units
+}
+
+// It raises the level for itself, from the one that was asked for.
 fn Case.target(self, at: Size) -> Int {
-  level = @country.region?.level else 100
-  (@policy.plans[at].keep.units * level).ceil_div(100)
+  var level: Int = @country.region?.asked else 100
+  while level < 100 and @policy.plans.any(plan => is_cramped(plan, level)) { level += 1 }
+  scaled(@policy.plans[at], level)
 }
 
 fn Case.candidates(self, at: Size) -> List<Quote> {

@@ -9,6 +9,7 @@ import ./ladder { Plan }
 import ./money { Price }
 import ./policy { Policy }
 import ./proceeds { Kept }
+import ./regions { Region }
 import ./search { Obstacle }
 import ./verdict { Verdict }
 
@@ -126,7 +127,8 @@ fn Section.heading(self) -> Text {
 
   title = "{@country.name} ({@country.currency.code})"
   region = @country.region else return title
-  "{title}, {region.name} at {region.level}%"
+  raised: Text = if region.level > region.asked { " (raised from {region.asked}%)" } else { "" }
+  "{title}, {region.name} at {region.level}%{raised}"
 }
 
 fn Section.label(self, status: Status) -> Text {

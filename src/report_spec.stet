@@ -58,6 +58,8 @@ spec fn Section.heading_words(self) -> [u8] {
   title = "{@country.name} ({@country.currency.code})".bytes
   match @country.region {
     none => title + "\n  "
+    some(Region { name, asked, level, .. }) if asked < level =>
+      title + ", {name} at {level}% (raised from {asked}%)\n  "
     some(region) => title + ", {region.name} at {region.level}%\n  "
   }
 }

@@ -8,7 +8,7 @@ import ./ladder { Keep, Plan, Plans }
 import ./money { Currency }
 import ./policy { PercentAbove, PercentBelow, Policy, Tolerance }
 import ./proceeds { Fee, Rate, Tax, Terms }
-import ./regions { Level, Region }
+import ./regions { Level, Region, is_raised_enough, raise_for_floors }
 import ./savings { Saving, Times, WholePercent }
 
 // A price list is matched to the setup by these names, and its cells are trimmed.
@@ -84,7 +84,7 @@ pub spec fn Setup.has_countries(self, countries: [Country]) -> Bool {
       and @file.endings.get(entry.currency) is some(texts)
       and endings.size == texts.size
       and every index, text in texts { Ending.read(text, currency) == endings[index] }
-      and entry.has_region(region, @file.regions)
+      and entry.has_region(region, @file.regions, @policy.plans)
   }
 }
 
@@ -106,7 +106,7 @@ pub fn Setup.countries(self, rates: Map<Text, Rate>) -> List<Country> {
       rate,
     }
 
-    region = read_region(entry, @file.regions)
+    region = read_region(entry, @file.regions, @policy.plans)
     Country { name: entry.name, currency, endings, terms, region }
   })
 }
@@ -146,23 +146,34 @@ fn read_tolerance(entry: ToleranceEntry) -> Tolerance {
 }
 
 // Whether this is the region that a country names, with that region's own level and tolerance.
-spec fn CountryEntry.has_region(self, found: Region?, entries: [RegionEntry]) -> Bool {
+spec fn CountryEntry.has_region(
+  self,
+  found: Region?,
+  entries: [RegionEntry],
+  plans: [Plan],
+) -> Bool {
   region = found else return @region is none
   @region == region.name and any entry in entries {
     entry.name == region.name
-      and entry.level_percent == region.level
+      and entry.level_percent == region.asked
+      and is_raised_enough(plans, region.asked, region.level)
       and entry.tolerance?.below_percent == region.tolerance?.below
       and entry.tolerance?.above_percent == region.tolerance?.above
   }
 }
 
-fn read_region(country: CountryEntry, entries: [RegionEntry]) -> Region? {
-  claim if succeeds { country.has_region(result, entries) }
+fn read_region(country: CountryEntry, entries: [RegionEntry], plans: [Plan]) -> Region? {
+  claim if succeeds { country.has_region(result, entries, plans) }
 
   name = try country.region
   entry = entries.first_where(region => region.name == name)
     else fail Invalid { message: "{country.name} is in \"{name}\", which isn't a listed region" }
-  Region { name, level: entry.level_percent, tolerance: entry.tolerance.map(read_tolerance) }
+  Region {
+    name,
+    asked: entry.level_percent,
+    level: raise_for_floors(plans, entry.level_percent),
+    tolerance: entry.tolerance.map(read_tolerance),
+  }
 }
 
 // Whether each plan has its entry's amounts and savings, each against the plan that it names.

@@ -77,7 +77,7 @@ const markets_text = `
 
 test "a country has the region that it names" {
   expect countries_in(markets_text).map(country => country.region)
-    is [none, some(Region { name: "asia", level: 80, tolerance: none })]
+    is [none, some(Region { name: "asia", asked: 80, level: 80, tolerance: none })]
   moved = countries_in(markets_text.replace(`"region": "asia"`, `"region": "spare"`))
   expect moved[1].region?.tolerance == Tolerance { below: 7, above: 9 }
 }
