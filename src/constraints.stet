@@ -1,7 +1,7 @@
 // The developer's constraints on a ladder, and which of them a given ladder breaks.
-import ./countries { Country, Quote }
+import ./countries { Country }
 import ./endings { has_ending, permits }
-import ./ladder { Keep, gives_savings }
+import ./ladder { Keep, Plan, gives_savings }
 import ./money { Price }
 import ./policy { Policy }
 import ./proceeds { Kept }
@@ -12,6 +12,7 @@ pub data Shortfall { plan: Size, saving: Saving, price: Price, versus_price: Pri
 
 pub type Breach =
   | ending
+  | fixed_at(Price)
   | under_floor(Keep)
   | keeps_too_little(least: Kept)
   | keeps_too_much(most: Kept)
@@ -24,7 +25,7 @@ pub spec fn meets_all(policy: Policy, country: Country, prices: [Price]) -> Bool
 
 spec fn plan_meets_all(policy: Policy, country: Country, prices: [Price], at: Int) -> Bool {
   has_ending(country.endings, prices[at])
-    and country.accepts(policy, policy.plans[at], country.keeps(prices[at]))
+    and country.suits(policy, policy.plans[at], prices[at])
     and gives_savings(policy.plans, prices, at)
 }
 
@@ -39,12 +40,15 @@ pub spec fn Breach.is_true(
   (kept, own) = (country.keeps(prices[at]), policy.plans[at])
   match self {
     :ending => not has_ending(country.endings, prices[at])
+    :fixed_at(fixed) => country.fixed.get(own.name) == fixed and prices[at] != fixed
     :under_floor(floor) => own.floor == floor and kept < floor.units
     :keeps_too_little(least) => kept < least
+      and not country.fixes(own)
       and own.clears_floor(kept)
       and country.accepts(policy, own, least)
       and not country.accepts(policy, own, least - 1)
     :keeps_too_much(most) => kept > most
+      and not country.fixes(own)
       and country.accepts(policy, own, most)
       and not country.accepts(policy, own, most + 1)
     :saves_too_little(Shortfall { plan, saving, price, versus_price }) => (at == plan
@@ -114,17 +118,10 @@ fn own_breaches(policy: Policy, country: Country, prices: [Price], at: Size) -> 
   }
 
   plan = policy.plans[at]
-  Quote { price, kept } = country.quote(prices[at])
-  band = country.band(policy, plan)
+  price = prices[at]
   var found = List<Breach>()
   if not permits(country.endings, price) { found.push(:ending) }
-  if plan.missed_floor(kept) is some(floor) {
-    found.push(:under_floor(floor))
-  } else if kept < band.least {
-    found.push(:keeps_too_little(band.least))
-  }
-
-  if kept > band.most { found.push(:keeps_too_much(band.most)) }
+  if amount_breach(policy, country, plan, price) is some(breach) { found.push(breach) }
   for saving in plan.savings {
     versus_price = prices[saving.versus]
     if price > saving.ceiling(versus_price) {
@@ -133,4 +130,18 @@ fn own_breaches(policy: Policy, country: Country, prices: [Price], at: Size) -> 
   }
 
   found
+}
+
+// Returns the foremost reason why a price is too high or too low for its plan, apart from savings.
+fn amount_breach(policy: Policy, country: Country, plan: Plan, price: Price) -> Breach? {
+  claim (result is none) == country.suits(policy, plan, price)
+
+  if country.fixed.get(plan.name) is some(fixed) and price != fixed { return :fixed_at(fixed) }
+  kept = country.quote(price).kept
+  if plan.missed_floor(kept) is some(floor) { return :under_floor(floor) }
+  if country.fixes(plan) { return none }
+
+  band = country.band(policy, plan)
+  if kept < band.least { return :keeps_too_little(band.least) }
+  if kept > band.most { :keeps_too_much(band.most) } else { none }
 }

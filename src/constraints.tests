@@ -1,5 +1,4 @@
 import ./fixtures { duty_free, three_plans, within_ten_percent }
-import ./ladder { Plan }
 
 fn breaches_of(prices: [Price], at: Size) -> List<Breach> {
   breaches(within_ten_percent(three_plans(5, 40, 9)), duty_free(1, [".99", ".50"]), prices, at)

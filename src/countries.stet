@@ -1,6 +1,6 @@
 // A country's candidate prices. They're found by bisection and never listed, since a short ending
 // in a weak currency can permit billions of them.
-import ./endings { Ending, at_or_below, has_ending, midway }
+import ./endings { Ending, at_or_below, has_ending, midway, permits }
 import ./ladder { Plan, Span }
 import ./money { Currency, Price, max_price }
 import ./policy { Band, Policy, Target, Tolerance, is_tolerable }
@@ -13,7 +13,8 @@ pub data Country {
   endings: List<Ending>,
   terms: Terms,
   region: Region? = none,
-}
+  fixed: Map<Text, Price> = Map(),  // by the plan's name
+} where fixed.all((_, price) => permits(endings, price))
 
 pub spec fn have_own_names(countries: [Country]) -> Bool {
   every at, country in countries {
@@ -42,7 +43,17 @@ pub fn Country.target(self, plan: Plan) -> Target {
   target_at(plan.keep, @region?.level else full_level)
 }
 
-// Whether she'd accept keeping this much of a plan's price here.
+// Whether a plan may have this price here, apart from its ending and any savings.
+pub spec fn Country.suits(self, policy: Policy, plan: Plan, price: Price) -> Bool {
+  match @fixed.get(plan.name) {
+    some(fixed) => price == fixed and plan.clears_floor(@keeps(price))
+    none => @accepts(policy, plan, @keeps(price))
+  }
+}
+
+pub fn Country.fixes(self, plan: Plan) -> Bool { @fixed.has(plan.name) }
+
+// Whether she'd accept keeping this much of a plan's price here, if it isn't fixed.
 pub spec fn Country.accepts(self, policy: Policy, plan: Plan, kept: Int) -> Bool {
   plan.clears_floor(kept) and match @region {
     some(Region { tolerance: some(own), .. }) => is_tolerable(kept, @aim(plan), own)

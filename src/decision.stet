@@ -62,6 +62,7 @@ spec fn Status.is_true(
       and from.price != chosen[at]
       and from.kept == country.keeps(from.price)
       and not reasons.is_empty()
+      and (not country.fixes(policy.plans[at]) or reasons is [:fixed_at(_)])
       and every reason in reasons {
         reason.is_true(policy, country, chosen.with_item_at(at, from.price), at)
       }
@@ -117,6 +118,13 @@ pub fn decide(policy: Policy, country: Country, current: [Price?]) -> List<Rung>
   claim if succeeds {
     every at, rung in result {
       if policy.plans[at].floor is some(floor) { country.keeps(rung.quote.price) >= floor.units }
+    }
+  }
+
+  // A price that she fixed is never moved.
+  claim if succeeds {
+    every at, rung in result {
+      if country.fixed.get(policy.plans[at].name) is some(fixed) { rung.quote.price == fixed }
     }
   }
 
@@ -209,6 +217,9 @@ fn status(policy: Policy, country: Country, chosen: [Price], at: Size, current: 
 
   from = current else return :added
   if from == chosen[at] { return :unchanged }
+  if country.fixes(policy.plans[at]) {
+    return :changed(country.quote(from), [:fixed_at(chosen[at])])
+  }
 
   var if_kept = copy chosen
   if_kept[at] = from

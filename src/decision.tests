@@ -50,7 +50,7 @@ test "only savings put plans in order" {
 }
 
 test "every change has a reason, and deciding again changes nothing" (seed: u64, prices_seed: u64) {
-  case = model.generate(seed)
+  case = each(model.generate(seed), model.generate_market(seed))
   current = case.current_prices(prices_seed)
   best = case.best(current) else return
   rungs = decide(case.policy, case.country, current)

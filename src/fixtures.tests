@@ -2,7 +2,7 @@
 import ./countries { Country }
 import ./endings { Ending }
 import ./ladder { Keep, Plan, Plans }
-import ./money { Currency }
+import ./money { Currency, Price }
 import ./policy { Policy, Tolerance }
 import ./proceeds { Rate, Terms }
 import ./savings { Saving }
@@ -25,6 +25,10 @@ pub fn three_plans(monthly: Keep, yearly: Keep, family: Keep) -> Plans {
 pub fn duty_free(rate: Rate, texts: [Str] = [".49", ".99"]) -> Country {
   terms = Terms { tax: 0, fee: 0, rate }
   Country { name: "Freeport", currency: currency("EUR"), endings: endings_in("EUR", texts), terms }
+}
+
+pub fn fixing(prices: [(Text, Price)]) -> Country {
+  Country { ..duty_free(1), fixed: Map.of_pairs(prices) }
 }
 
 pub fn within_ten_percent(take plans: Plans) -> Policy {

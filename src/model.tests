@@ -65,7 +65,23 @@ pub fn generate_market(seed: u64, plan_count: PlanCount = 3) -> Case {
     case.country.region = Region { name: "asia", asked, level, tolerance }
   }
 
+  // A fixed price is near enough to its target that the savings can often be given.
+  for at, plan in copy case.policy.plans {
+    near = case.target(at) * (60 + rng.below(80)) / 100
+    if rng.below(4) == 0 { case.country.fixed[plan.name] = case.first_to_keep(near) }
+  }
+
   case
+}
+
+fn Case.has_ending(self, price: Price) -> Bool {
+  @endings.any(ending => "{price}".ends_with(ending))
+}
+
+fn Case.first_to_keep(self, amount: Int) -> Price {
+  var price: Price = 1
+  while not @has_ending(price) or Proceeds.kept(price, 0, @country.terms) < amount { price += 1 }
+  price
 }
 
 fn scaled(plan: Plan, level: Int) -> Int { (plan.keep.units * level).ceil_div(100) }
@@ -82,17 +98,27 @@ fn Case.target(self, at: Size) -> Int {
 }
 
 fn Case.candidates(self, at: Size) -> List<Quote> {
+  plan = @policy.plans[at]
+  quotes: List<Quote> = match @country.fixed.get(plan.name) {
+    some(price) => [Quote { price, kept: Proceeds.kept(price, 0, @country.terms) }]
+    none => @within_tolerance(at)
+  }
+
+  floor = plan.floor else return quotes
+  quotes.filter(quote => quote.kept >= floor.units)
+}
+
+fn Case.within_tolerance(self, at: Size) -> List<Quote> {
   target = @target(at)
   tolerance = @country.region?.tolerance else @policy.tolerance
   var found = List<Quote>()
   for price in 1..=max_price {
-    if not @endings.any(ending => "{price}".ends_with(ending)) { continue }
+    if not @has_ending(price) { continue }
     kept = Proceeds.kept(price, 0, @country.terms)
     gain = (kept - target) * 1_000_000
 
     // A higher price never keeps less, as `higher_never_keeps_less` proves.
     if gain > target * tolerance.above.units { break }
-    if @policy.plans[at].floor is some(floor) and kept < floor.units { continue }
     if gain >= -target * tolerance.below.units { found.push(Quote { price, kept }) }
   }
 
@@ -130,7 +156,7 @@ fn Case.rank(self, quotes: [Quote], current: [Price?]) -> List<Int> {
   for at, quote in quotes {
     stays = current[at] == quote.price
     changes.push(if stays { 0 } else { 1 })
-    if stays { continue }
+    if stays or @country.fixed.has(@policy.plans[at].name) { continue }
     target = @target(at)
     miss = Int(quote.kept - target).abs()
     worst = max(worst, (miss * 1_000_000).ceil_div(target))

@@ -50,7 +50,8 @@ fn Section.priced(self, rungs: [Rung]) -> Text {
 fn Section.cells(self, plan: Plan, rung: Rung) -> List<Text> {
   claim @is_row_of(result, plan, rung)
 
-  [plan.name, @local(rung.quote.price), "keeps", @home(rung.quote.kept), @label(rung.status)]
+  label = @label(rung.status) + if @country.fixes(plan) { ", fixed" } else { "" }
+  [plan.name, @local(rung.quote.price), "keeps", @home(rung.quote.kept), label]
 }
 
 fn in_columns(rows: [List<Text>]) -> List<Text> {
@@ -95,14 +96,27 @@ fn Section.unpriced(self, obstacle: Obstacle) -> Text {
       nearest = neighbors.map(quote => "{@local(quote.price)} would keep {@home(quote.kept)}")
       @under_heading(["NO PRICES: no permitted price for {plan.name} keeps {wanted}"] + nearest)
     }
+    :fixed_under_floor(Quote { price, kept }, floor) => {
+      loss = "keeps {@home(kept)}, under the floor of {@home(floor.units)}"
+      @under_heading(["NO PRICES: {@fixed_at(plan, price)}, which {loss}"])
+    }
     :no_saving(saving, lowest, highest, earlier) => {
       best = Shortfall { plan: obstacle.plan, saving, price: lowest, versus_price: highest }
-      @under_heading([
+      lines: List<Text> = [
         "NO PRICES: within the tolerance, {plan.name} can't save {saving.percent}%{provisos(earlier)}",
         "At best, {@comparison(best)}",
-      ])
+      ]
+      @under_heading(lines + @fixed_prices())
     }
   }
+}
+
+fn Section.fixed_prices(self) -> List<Text> {
+  @policy.plans.filter_map(plan => @fixed_at(plan, try @country.fixed.get(plan.name)))
+}
+
+fn Section.fixed_at(self, plan: Plan, price: Price) -> Text {
+  "{plan.name} is fixed at {@local(price)}"
 }
 
 // Words the savings of these plans as the end of a sentence, which is empty if they have none.
@@ -146,6 +160,7 @@ fn Section.explain(self, breach: Breach, from: Quote) -> Text {
   keeps = "{@local(price)} keeps {@home(kept)}"
   match breach {
     :ending => "{@local(price)} doesn't have a permitted ending"
+    :fixed_at(fixed) => "the setup fixes it at {@local(fixed)}"
     :under_floor(floor) => "{keeps}, under the floor of {@home(floor.units)}"
     :keeps_too_little(least) => "{keeps}, under the minimum of {@home(least)}"
     :keeps_too_much(most) => "{keeps}, over the maximum of {@home(most)}"

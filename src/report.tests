@@ -1,10 +1,14 @@
-import ./fixtures { duty_free, three_plans, within_ten_percent }
+import ./fixtures { duty_free, fixing, three_plans, within_ten_percent }
 import ./ladder { Plans }
 import ./model { Case }
 import ./savings { Saving }
 
-fn report_on(plans: Plans, current: [Price?] = [none, none, none]) -> Text {
-  (policy, country) = (within_ten_percent(plans), duty_free(1))
+fn report_on(
+  plans: Plans,
+  current: [Price?] = [none, none, none],
+  country: Country = duty_free(1),
+) -> Text {
+  policy = within_ten_percent(plans)
   Section { policy, country }.write(Verdict.of(policy, country, current))
 }
 
@@ -99,6 +103,41 @@ test "a longer chain of savings is shown in full" {
     "team can't save 10% while yearly saves 30% against 12 × monthly"
       + " and family saves 25% against 2 × yearly\n"
   )
+}
+
+test "a fixed price is the only reason for a change, whatever else was wrong" {
+  plans: Plans = [Plan { name: "monthly", keep: 5, floor: 1.99 }]
+  expect report_on(plans, [100], fixing([("monthly", 199)])).trim() == """
+    Freeport (EUR)
+      monthly  1.99  keeps  1.9900 USD  was 1.00, fixed
+      Why monthly changed: the setup fixes it at 1.99
+    """
+}
+
+test "a fixed price that's on sale doesn't stay once it's under its floor" {
+  plans: Plans = [Plan { name: "monthly", keep: 5, floor: 1.9901 }]
+  expect report_on(plans, [199], fixing([("monthly", 199)])).trim() == """
+    Freeport (EUR)
+      NO PRICES: monthly is fixed at 1.99, which keeps 1.9900 USD, under the floor of 1.9901 USD
+    """
+}
+
+test "of two plans with no possible price, the earlier is reported" {
+  (tip, monthly) = (Plan { name: "tip", keep: 1.25 }, Plan { name: "monthly", keep: 5, floor: 2 })
+  country = fixing([("monthly", 199)])
+  expect report_on([tip, monthly], [none, none], country).contains("no permitted price for tip")
+  expect report_on([monthly, tip], [none, none], country).contains("NO PRICES: monthly is fixed")
+}
+
+test "a saving that's out of reach is followed by every fixed price, in the plans' order" {
+  country = fixing([("family", 499), ("monthly", 399)])
+  expect report_on(three_plans(5, 40, 9), country: country).trim() == """
+    Freeport (EUR)
+      NO PRICES: within the tolerance, yearly can't save 30%
+      At best, yearly at 36.49 saves 23% against 12 × monthly at 3.99
+      monthly is fixed at 3.99
+      family is fixed at 4.99
+    """
 }
 
 // A saving, and the name of the plan that advertises it.

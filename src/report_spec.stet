@@ -65,15 +65,16 @@ spec fn Section.heading_words(self) -> [u8] {
 }
 
 spec fn Section.is_row_of(self, row: [Text], plan: Plan, rung: Rung) -> Bool {
+  mark = if @country.fixed.has(plan.name) { ", fixed" } else { "" }
   row.size == 5
     and row[0] == plan.name
     and row[1] == @price_words(rung.quote.price)
     and row[2] == "keeps"
     and row[3] == @kept_words(rung.quote.kept)
     and match rung.status {
-      :added => row[4] == "new"
-      :unchanged => row[4] == "unchanged"
-      :changed(from, _) => row[4] == "was ".bytes + @price_words(from.price)
+      :added => row[4] == "new".bytes + mark
+      :unchanged => row[4] == "unchanged".bytes + mark
+      :changed(from, _) => row[4] == "was ".bytes + @price_words(from.price) + mark
     }
 }
 
@@ -98,6 +99,7 @@ spec fn Section.reason_words(self, reason: Breach, from: Quote) -> [u8] {
   keeps = @price_words(from.price) + " keeps " + @kept_words(from.kept)
   match reason {
     :ending => @price_words(from.price) + " doesn't have a permitted ending"
+    :fixed_at(fixed) => "the setup fixes it at ".bytes + @price_words(fixed)
     :under_floor(floor) => keeps + ", under the floor of " + @kept_words(floor.units)
     :keeps_too_little(least) => keeps + ", under the minimum of " + @kept_words(least)
     :keeps_too_much(most) => keeps + ", over the maximum of " + @kept_words(most)

@@ -3,7 +3,7 @@
 import ./constraints { meets_all }
 import ./countries { Country, Quote, all_prices }
 import ./endings { at_or_below, has_ending, midway }
-import ./ladder { Plan, Plans, Span, has_ladder, is_ladder, saves_against }
+import ./ladder { Keep, Plan, Plans, Span, has_ladder, is_ladder, saves_against }
 import ./money { Percent, Price }
 import ./policy { Band, Policy, Tolerance, is_tolerable, is_within }
 import ./savings { Saving }
@@ -14,6 +14,7 @@ pub data Obstacle { plan: Size, cause: Cause }
 pub type Cause =
   // The band falls between two permitted prices, or beyond them all.
   | no_candidate(neighbors: List<Quote>)
+  | fixed_under_floor(fixed: Quote, floor: Keep)
   // Even the plan's lowest candidate saves too little against the other plan's highest. That may be
   // held down by savings too, so `earlier` is the plans before this one, with just those savings.
   | no_saving(saving: Saving, lowest: Price, versus_highest: Price, earlier: List<Plan>)
@@ -40,7 +41,8 @@ pub spec fn holds_what_it_can(
 }
 
 // Whether other prices meet the constraints, keep the current prices that the chosen ones do, and
-// otherwise miss no target by more than `worst` millionths of it.
+// otherwise miss no target by more than `worst` millionths of it. A fixed price's miss doesn't
+// count.
 spec fn is_rival(
   policy: Policy,
   country: Country,
@@ -53,7 +55,8 @@ spec fn is_rival(
     if current[at] == chosen[at] {
       price == chosen[at]
     } else {
-      is_within(country.keeps(price), country.aim(policy.plans[at]), worst)
+      country.fixes(policy.plans[at])
+        or is_within(country.keeps(price), country.aim(policy.plans[at]), worst)
     }
   }
 }
@@ -166,13 +169,12 @@ proof fn rivals_are_ladders(
   }
 }
 
-// Whether each span has just the permitted prices that are within its plan's tolerance.
+// Whether each span has just the permitted prices that suit its plan.
 spec fn are_candidates(policy: Policy, country: Country, spans: [Span]) -> Bool {
   spans.size <= policy.plans.size and every at, span in spans {
     every price: Price {
       country.allows(span, price)
-        == (has_ending(country.endings, price)
-          and country.accepts(policy, policy.plans[at], country.keeps(price)))
+        == (has_ending(country.endings, price) and country.suits(policy, policy.plans[at], price))
     }
   }
 }
@@ -190,13 +192,10 @@ fn candidate_spans(policy: Policy, country: Country) -> List<Span> {
   }
 
   var spans = List<Span>()
-  for at, plan in policy.plans {
+  for at in 0..policy.plans.size {
     invariant spans.size == at and are_candidates(policy, country, spans)
 
-    band = country.band(policy, plan)
-    span = country.candidates(all_prices, band)
-      else fail Obstacle { plan: at, cause: :no_candidate(neighbors(country, band)) }
-    spans.push(span)
+    spans.push(candidate_span(policy, country, at))
   }
 
   if not ladder.exists(policy.plans, country.endings, spans) {
@@ -204,6 +203,28 @@ fn candidate_spans(policy: Policy, country: Country) -> List<Span> {
   }
 
   spans
+}
+
+// Returns the candidates of the plan at this position, or fails if it has none.
+fn candidate_span(policy: Policy, country: Country, at: Size) -> Span {
+  proved require at < policy.plans.size
+
+  claim if succeeds { country.allows(result, result.low) }
+  claim every price: Price {
+    (succeeds and country.allows(result, price))
+      == (has_ending(country.endings, price) and country.suits(policy, policy.plans[at], price))
+  }
+
+  plan = policy.plans[at]
+  if country.fixed.get(plan.name) is some(price) {
+    fixed = country.quote(price)
+    floor = plan.missed_floor(fixed.kept) else return Span.only(price)
+    fail Obstacle { plan: at, cause: :fixed_under_floor(fixed, floor) }
+  }
+
+  band = country.band(policy, plan)
+  country.candidates(all_prices, band)
+    else fail Obstacle { plan: at, cause: :no_candidate(neighbors(country, band)) }
 }
 
 // Returns the permitted prices on either side of a band that holds none.
@@ -290,7 +311,8 @@ fn hold(plans: Plans, country: Country, current: [Price?], edit spans: List<Span
   held
 }
 
-// Whether the prices are a ladder in the spans, with all but the held ones this near their targets.
+// Whether the prices are a ladder in the spans, with all but the held and fixed ones this near
+// their targets.
 spec fn is_ladder_within(
   plans: [Plan],
   country: Country,
@@ -300,7 +322,9 @@ spec fn is_ladder_within(
   worst: Int,
 ) -> Bool {
   is_ladder(plans, country.endings, spans, prices) and every at, price in prices {
-    held[at] or is_within(country.keeps(price), country.aim(plans[at]), worst)
+    held[at]
+      or country.fixes(plans[at])
+      or is_within(country.keeps(price), country.aim(plans[at]), worst)
   }
 }
 
@@ -324,7 +348,7 @@ spec fn are_tightened(
 
 // Narrows the spans to the smallest tolerance that still leaves a ladder, so that the plan that's
 // furthest from its target is as near as it can be. Held prices don't count, or one that had
-// drifted far would let the others miss by as much.
+// drifted far would let the others miss by as much. Nor do fixed ones.
 fn tighten(policy: Policy, country: Country, held: [Bool], edit spans: List<Span>) {
   proved require held.size == policy.plans.size, has_ladder(policy.plans, country.endings, spans)
   proved require every prices: List<Price> {
@@ -370,7 +394,9 @@ spec fn is_tolerable_ladder(
   tolerance: Tolerance,
 ) -> Bool {
   is_ladder(plans, country.endings, spans, prices) and every at, price in prices {
-    held[at] or is_tolerable(country.keeps(price), country.aim(plans[at]), tolerance)
+    held[at]
+      or country.fixes(plans[at])
+      or is_tolerable(country.keeps(price), country.aim(plans[at]), tolerance)
   }
 }
 
@@ -397,12 +423,14 @@ fn narrowed(
         country.allows(tight, price)
           == (country.allows(spans[done], price)
             and (held[done]
+              or country.fixes(plans[done])
               or is_tolerable(country.keeps(price), country.aim(plans[done]), tolerance)))
       }
     }
 
     band = tolerance.band(country.target(plans[at]))
-    tighter.push(if held[at] { span } else { try country.candidates(span, band) })
+    is_set = held[at] or country.fixes(plans[at])
+    tighter.push(if is_set { span } else { try country.candidates(span, band) })
   }
 
   if ladder.exists(plans, country.endings, tighter) { tighter } else { none }

@@ -1,4 +1,4 @@
-import ./fixtures { duty_free, three_plans, within_ten_percent }
+import ./fixtures { duty_free, fixing, three_plans, within_ten_percent }
 import ./model { Case }
 
 const unlisted: List<Price?> = [none, none, none]
@@ -43,6 +43,17 @@ test "of two current prices that conflict, the earlier plan's stays" {
 test "a current price goes if no ladder has it" {
   policy = within_ten_percent(three_plans(5.2, 47, 9))
   expect best_ladder(policy, duty_free(1), [499, 4499, 849]) == [549, 4499, 849]
+}
+
+test "a fixed price's miss doesn't let the others miss by as much" {
+  // If it counted, monthly would take its nearest price of 9.99, and leave yearly at 83.49.
+  policy = within_ten_percent(three_plans(10, 92, 18))
+  expect best_ladder(policy, fixing([("family", 499)]), unlisted) == [1049, 8799, 499]
+}
+
+test "a fixed price outranks an earlier plan's current price" {
+  policy = within_ten_percent(three_plans(5, 40, 9))
+  expect best_ladder(policy, fixing([("yearly", 4599)]), [499, 3999, 899]) == [549, 4599, 899]
 }
 
 test "billions of candidates are no trouble" {
@@ -97,4 +108,12 @@ test "cases with the most plans have both outcomes too" {
     .filled_by(100, seed => model.generate(u64(seed), 6))
     .count(case => case.best(case.no_prices()) is not none)
   expect 15 <= solved <= 90
+}
+
+test "the generated markets have raised levels, and fixed prices with both outcomes" {
+  cases = List.filled_by(100, seed => model.generate_market(u64(seed)))
+  fixed = cases.filter(case => not case.country.fixed.is_empty())
+  expect 10 <= fixed.count(case => case.best(unlisted) is not none) <= fixed.size - 10
+  expect cases.count(case => case.country.region is some(region) and region.level > region.asked)
+    >= 10
 }
