@@ -500,6 +500,7 @@ const markets_setup = `
   `
 
 const brazil = `"name": "Brazil", "currency": "BRL", "tax_percent": 0`
+const germany = `"name": "Germany", "currency": "EUR", "tax_percent": 19`
 const india = `"name": "India", "currency": "INR", "tax_percent": 18`
 const japan = `"name": "Japan", "currency": "JPY", "tax_percent": 10`
 const switzerland = `"name": "Switzerland", "currency": "CHF", "tax_percent": 8.1`
@@ -507,6 +508,8 @@ const us = `"name": "United States", "currency": "USD", "tax_percent": 7.5, "tax
 
 const emerging = `, "region": "emerging"`
 const premium = `, "region": "premium"`
+
+fn fixed(plan: Str, price: Str) -> Text { ", \"fixed\": \{\"{plan}\": \"{price}\"}" }
 
 const us_list = """
   country,plan,currency,price
@@ -629,5 +632,107 @@ test "one plan's floor raises a region's whole ladder" with scenarios {
   with_tool(() => {
     expect run_markets([india + emerging, switzerland + premium], none, floors)
       == CommandResult { stdout }
+  })
+}
+
+test "fixed prices outrank the tolerance and the current list, and are saved unmarked"
+    with scenarios {
+  countries = [
+    us + fixed("monthly", "5.99"),
+    japan + fixed("yearly", "7000"),
+    germany + fixed("family", "5.99"),
+  ]
+  current = us_list + "Japan,monthly,JPY,800\nJapan,yearly,JPY,6600\nJapan,family,JPY,1480"
+  stdout = """
+    United States (USD)
+      monthly   5.99  keeps   5.0900 USD  was 4.99, fixed
+      yearly   39.99  keeps  33.9900 USD  unchanged
+      family    8.99  keeps   7.6400 USD  unchanged
+      Claim for yearly: Save 44% compared with 12 × monthly
+      Claim for family: Save 62% compared with 4 × monthly
+      Why monthly changed: the setup fixes it at 5.99
+
+    Japan (JPY)
+      monthly   880  keeps   4.5333 USD  was 800
+      yearly   7000  keeps  36.0600 USD  was 6600, fixed
+      family   1480  keeps   7.6200 USD  unchanged
+      Claim for yearly: Save 33% compared with 12 × monthly
+      Claim for family: Save 57% compared with 4 × monthly
+      Why monthly changed: yearly at 7000 saves 27% against 12 × monthly at 800, short of the advertised 30%
+      Why yearly changed: the setup fixes it at 7000
+
+    Germany (EUR)
+      monthly   5.49  keeps   4.4545 USD  new
+      yearly   41.99  keeps  34.0909 USD  new
+      family    5.99  keeps   4.8636 USD  new, fixed
+      Claim for yearly: Save 36% compared with 12 × monthly
+      Claim for family: Save 72% compared with 4 × monthly
+
+    Countries: 0 unchanged, 3 with new prices, 0 with no prices
+
+    """
+  saved = """
+    country,plan,currency,price,claims
+    United States,monthly,USD,5.99,
+    United States,yearly,USD,39.99,Save 44% compared with 12 × monthly
+    United States,family,USD,8.99,Save 62% compared with 4 × monthly
+    Japan,monthly,JPY,880,
+    Japan,yearly,JPY,7000,Save 33% compared with 12 × monthly
+    Japan,family,JPY,1480,Save 57% compared with 4 × monthly
+    Germany,monthly,EUR,5.49,
+    Germany,yearly,EUR,41.99,Save 36% compared with 12 × monthly
+    Germany,family,EUR,5.99,Save 72% compared with 4 × monthly
+
+    """
+  with_tool(() => {
+    expect run_markets(countries, current) == CommandResult { stdout } and read_file("new") == saved
+    expect run_markets(countries, saved).stdout.contains("Countries: 3 unchanged")
+  })
+}
+
+test "a fixed price that's under its floor leaves its country without prices" with scenarios {
+  countries = [us + fixed("monthly", "4.99"), india + emerging + fixed("monthly", "149")]
+  stdout = """
+    United States (USD)
+      monthly   4.99  keeps   4.2400 USD  unchanged, fixed
+      yearly   39.99  keeps  33.9900 USD  unchanged
+      family    8.99  keeps   7.6400 USD  unchanged
+      Claim for yearly: Save 33% compared with 12 × monthly
+      Claim for family: Save 54% compared with 4 × monthly
+
+    India (INR), emerging at 40%
+      NO PRICES: monthly is fixed at 149.00, which keeps 1.2168 USD, under the floor of 1.5000 USD
+
+    Countries: 1 unchanged, 0 with new prices, 1 with no prices
+
+    """
+  with_tool(() => {
+    ran = run_markets(countries, us_list, [("monthly", "1.5")])
+    expect ran.exit_code == 1 and ran.stdout == stdout and read_file("new") is none
+  })
+}
+
+test "a fixed price doesn't bend a saving" with scenarios {
+  stdout = """
+    United States (USD)
+      NO PRICES: within the tolerance, yearly can't save 30%
+      At best, yearly at 36.99 saves 22% against 12 × monthly at 3.99
+      monthly is fixed at 3.99
+
+    Countries: 0 unchanged, 0 with new prices, 1 with no prices
+
+    """
+  with_tool(() => {
+    ran = run_markets([us + fixed("monthly", "3.99")])
+    expect ran.exit_code == 1 and ran.stdout == stdout and read_file("new") is none
+  })
+}
+
+test "a fixed price needs a permitted ending" with scenarios {
+  with_tool(() => {
+    expect run_markets([india + fixed("monthly", "200")]) == refused(
+      "setup: the fixed price of monthly in India: 200.00 doesn't have a permitted ending"
+    )
+    expect read_file("new") is none
   })
 }

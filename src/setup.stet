@@ -2,10 +2,10 @@
 import json { Json }
 import scan
 import ./countries { Country, have_own_names }
-import ./endings { Ending }
+import ./endings { Ending, has_ending, permits }
 import ./input { Invalid }
 import ./ladder { Keep, Plan, Plans }
-import ./money { Currency }
+import ./money { Currency, Price }
 import ./policy { PercentAbove, PercentBelow, Policy, Tolerance }
 import ./proceeds { Fee, Rate, Tax, Terms }
 import ./regions { Level, Region, is_raised_enough, raise_for_floors }
@@ -40,6 +40,9 @@ data CountryEntry {
   tax_in_price: Bool = true,
   store_fee_percent: Fee?,
   region: Text?,
+
+  // Each price is decoded later, so that one that isn't text is refused with its country's name.
+  fixed: Map<Text, json.RawJson> = Map(),
 }
 
 pub type Setup { pub readonly policy: Policy, file: SetupFile }
@@ -75,20 +78,22 @@ pub fn Setup.currency_codes(self) -> List<Str> {
   @file.countries.map(country => country.currency[..])
 }
 
-// Whether these are all of the setup's countries, each with its own currency, endings and region.
+// Whether these are all of the setup's countries, each with its own currency, endings, region and
+// fixed prices.
 pub spec fn Setup.has_countries(self, countries: [Country]) -> Bool {
   countries.size == @file.countries.size and every at, entry in @file.countries {
-    Country { name, currency, endings, region, .. } = countries[at]
+    Country { name, currency, endings, region, fixed, .. } = countries[at]
     name == entry.name
       and currency.code == entry.currency
       and @file.endings.get(entry.currency) is some(texts)
       and endings.size == texts.size
       and every index, text in texts { Ending.read(text, currency) == endings[index] }
       and entry.has_region(region, @file.regions, @policy.plans)
+      and entry.fixes_just(fixed, currency, @policy.plans)
   }
 }
 
-// Gives each country its endings, its region and today's rate.
+// Gives each country its endings, its region, its fixed prices and today's rate.
 pub fn Setup.countries(self, rates: Map<Text, Rate>) -> List<Country> {
   claim if succeeds { @has_countries(result) and have_own_names(result) }
   claim if succeeds {
@@ -107,7 +112,8 @@ pub fn Setup.countries(self, rates: Map<Text, Rate>) -> List<Country> {
     }
 
     region = read_region(entry, @file.regions, @policy.plans)
-    Country { name: entry.name, currency, endings, terms, region }
+    fixed = read_fixed(entry, currency, endings, @policy.plans)
+    Country { name: entry.name, currency, endings, terms, region, fixed }
   })
 }
 
@@ -226,4 +232,64 @@ fn read_endings(by_code: Map<Text, List<Text>>, currency: Currency) -> List<Endi
   texts.map(text => Ending.read(text, currency) else fail Invalid {
     message: "\"{text}\" can't end a price in {currency.code}, which has {currency.decimals} decimals",
   })
+}
+
+// What's trimmed from a cell of the current list.
+const padding = ascii_set(" \t")
+
+// Whether these are all of a country's fixed prices and no others, each for one of the plans.
+spec fn CountryEntry.fixes_just(
+  self,
+  prices: Map<Text, Price>,
+  currency: Currency,
+  plans: [Plan],
+) -> Bool {
+  (every name, _ in prices { @fixed.has(name) }) and every name, given in @fixed {
+    (any plan in plans { plan.name == name })
+      and prices.get(name) is some(price)
+      and given.decode<Text>() returns text
+      and currency.spells(text.trim_chars(padding), price)
+  }
+}
+
+fn read_fixed(
+  country: CountryEntry,
+  currency: Currency,
+  endings: [Ending],
+  plans: [Plan],
+) -> Map<Text, Price> {
+  claim if succeeds { country.fixes_just(result, currency, plans) }
+  claim if succeeds {
+    every _, price in result { has_ending(endings, price) }
+  }
+
+  var prices = Map<Text, Price>()
+  for name, given in country.fixed {
+    if not plans.any(plan => plan.name == name) {
+      fail country.invalid_fixed(name, "the setup has no such plan")
+    }
+
+    prices[name] = read_price(given, currency, endings) catch e {
+      fail country.invalid_fixed(name, e.message)
+    }
+  }
+
+  prices
+}
+
+fn CountryEntry.invalid_fixed(self, plan: Str, problem: Str) -> Invalid {
+  Invalid { message: "the fixed price of {plan} in {@name}: {problem}" }
+}
+
+fn read_price(given: json.RawJson, currency: Currency, endings: [Ending]) -> Price {
+  text = given.decode<Text>() catch _ { fail Invalid { message: "it must be text, in quotes" } }
+  price = currency.read(text.trim_chars(padding)) else fail Invalid {
+    message: "\"{text}\" isn't a price in {currency.code}, which has {currency.decimals} decimals",
+  }
+
+  if not permits(endings, price) {
+    fail Invalid { message: "{currency.write(price)} doesn't have a permitted ending" }
+  }
+
+  price
 }

@@ -53,8 +53,9 @@ test "a value that's out of range or misspelled is refused, with its line" {
 }
 
 test "a damaged setup doesn't cause a panic" (position: u16, damage: Char) {
-  at = Int(position) % setup_text.size
-  _ = countries_in("{setup_text[..at]}{damage}{setup_text[at + 1..]}") catch _ {}
+  text = each(setup_text, markets_text)
+  at = Int(position) % text.size
+  _ = countries_in("{text[..at]}{damage}{text[at + 1..]}") catch _ {}
 }
 
 const markets_text = `
@@ -69,7 +70,7 @@ const markets_text = `
     ],
     "endings": {"USD": [".99"], "JPY": ["00", "80"]},
     "countries": [
-      {"name": "United States", "currency": "USD", "tax_percent": 0},
+      {"name": "United States", "currency": "USD", "tax_percent": 0, "fixed": {"yearly": "29.99"}},
       {"name": "Japan", "currency": "JPY", "tax_percent": 10, "region": "asia"}
     ]
   }
@@ -110,4 +111,29 @@ test "a floor is above zero, no more than keep, and has up to four decimals" {
   expect refusal("4.25", `4.25, "floor": ` + each("0.0001", "4.25")) == "accepted"
   expect refusal("4.25", `4.25, "floor": ` + each("0", "-1", "1.00001")).starts_with("line 6: ")
   expect refusal("4.25", `4.25, "floor": 4.2501`) == "monthly has a floor that's more than its keep"
+}
+
+test "a fixed price is read as a current one is" {
+  text = markets_text.replace(`".99"`, `".90"`).replace("29.99", each("29.90", "29.9", ` 29.90\t`))
+  [us, japan] = countries_in(text) else panic("there are two countries")
+  expect us.fixed.keys() == ["yearly"] and us.fixed.values() == [2990] and japan.fixed.is_empty()
+}
+
+test "a fixed price that won't do is refused, with its country and its plan" {
+  (price, problem) = each(
+    (`"30"`, "30.00 doesn't have a permitted ending"),
+    (`"29.990"`, `"29.990" isn't a price in USD, which has 2 decimals`),
+    (`"0"`, `"0" isn't a price in USD, which has 2 decimals`),
+    (`""`, `"" isn't a price in USD, which has 2 decimals`),
+    ("29.99", "it must be text, in quotes"),
+    ("null", "it must be text, in quotes"),
+  )
+  expect refusal(`"29.99"`, price, markets_text)
+    == "the fixed price of yearly in United States: {problem}"
+}
+
+test "a price can't be fixed for an unknown plan, or twice" {
+  expect refusal(`"yearly":`, `"weekly":`, markets_text)
+    == "the fixed price of weekly in United States: the setup has no such plan"
+  expect refusal(`"yearly":`, `"yearly": "9.99", "yearly":`, markets_text).starts_with("line 12: ")
 }
