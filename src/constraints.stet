@@ -45,12 +45,12 @@ pub spec fn Breach.is_true(
     :keeps_too_little(least) => kept < least
       and not country.fixes(own)
       and own.clears_floor(kept)
-      and country.accepts(policy, own, least)
-      and not country.accepts(policy, own, least - 1)
+      and country.tolerates(policy, own, least)
+      and not country.tolerates(policy, own, least - 1)
     :keeps_too_much(most) => kept > most
       and not country.fixes(own)
-      and country.accepts(policy, own, most)
-      and not country.accepts(policy, own, most + 1)
+      and country.tolerates(policy, own, most)
+      and not country.tolerates(policy, own, most + 1)
     :saves_too_little(Shortfall { plan, saving, price, versus_price }) => (at == plan
         or at == saving.versus)
       and prices.get(plan) == price

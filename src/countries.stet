@@ -45,17 +45,17 @@ pub fn Country.target(self, plan: Plan) -> Target {
 
 // Whether a plan may have this price here, apart from its ending and any savings.
 pub spec fn Country.suits(self, policy: Policy, plan: Plan, price: Price) -> Bool {
-  match @fixed.get(plan.name) {
-    some(fixed) => price == fixed and plan.clears_floor(@keeps(price))
-    none => @accepts(policy, plan, @keeps(price))
+  plan.clears_floor(@keeps(price)) and match @fixed.get(plan.name) {
+    some(fixed) => price == fixed
+    none => @tolerates(policy, plan, @keeps(price))
   }
 }
 
 pub fn Country.fixes(self, plan: Plan) -> Bool { @fixed.has(plan.name) }
 
-// Whether she'd accept keeping this much of a plan's price here, if it isn't fixed.
-pub spec fn Country.accepts(self, policy: Policy, plan: Plan, kept: Int) -> Bool {
-  plan.clears_floor(kept) and match @region {
+// Whether an amount is within this country's own tolerance of its own target.
+pub spec fn Country.tolerates(self, policy: Policy, plan: Plan, kept: Int) -> Bool {
+  match @region {
     some(Region { tolerance: some(own), .. }) => is_tolerable(kept, @aim(plan), own)
     else => is_tolerable(kept, @aim(plan), policy.tolerance)
   }
@@ -65,9 +65,17 @@ pub fn Country.tolerance(self, policy: Policy) -> Tolerance {
   @region?.tolerance else policy.tolerance
 }
 
+// A floor that's above the tolerance's minimum takes its place.
 pub fn Country.band(self, policy: Policy, plan: Plan) -> Band {
   claim every kept: Kept {
-    (result.least <= kept <= result.most) == @accepts(policy, plan, kept)
+    (result.least <= kept <= result.most)
+      == (@tolerates(policy, plan, kept) and plan.clears_floor(kept))
+  }
+
+  // Its edges are the tolerance's own, unless the lower one is the floor.
+  claim @tolerates(policy, plan, result.most) and not @tolerates(policy, plan, result.most + 1)
+  claim if plan.clears_floor(result.least - 1) {
+    @tolerates(policy, plan, result.least) and not @tolerates(policy, plan, result.least - 1)
   }
 
   band = @tolerance(policy).band(@target(plan))

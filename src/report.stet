@@ -88,25 +88,30 @@ fn Section.changes(self, rungs: [Rung]) -> List<Text> {
 fn Section.unpriced(self, obstacle: Obstacle) -> Text {
   claim @shows(result, :unpriced(obstacle))
 
+  (problem, details) = @describe(obstacle)
+  @under_heading(["NO PRICES: {problem}"] + details)
+}
+
+// Returns what's wrong, and the lines that go under that.
+fn Section.describe(self, obstacle: Obstacle) -> (Text, List<Text>) {
   plan = @policy.plans[obstacle.plan]
   match obstacle.cause {
     :no_candidate(neighbors) => {
       band = @country.band(@policy, plan)
       wanted = "{@home(band.least)} to {@home(band.most)}"
       nearest = neighbors.map(quote => "{@local(quote.price)} would keep {@home(quote.kept)}")
-      @under_heading(["NO PRICES: no permitted price for {plan.name} keeps {wanted}"] + nearest)
+      ("no permitted price for {plan.name} keeps {wanted}", nearest)
     }
     :fixed_under_floor(Quote { price, kept }, floor) => {
       loss = "keeps {@home(kept)}, under the floor of {@home(floor.units)}"
-      @under_heading(["NO PRICES: {@fixed_at(plan, price)}, which {loss}"])
+      ("{@fixed_at(plan, price)}, which {loss}", [])
     }
     :no_saving(saving, lowest, highest, earlier) => {
       best = Shortfall { plan: obstacle.plan, saving, price: lowest, versus_price: highest }
-      lines: List<Text> = [
-        "NO PRICES: within the tolerance, {plan.name} can't save {saving.percent}%{provisos(earlier)}",
-        "At best, {@comparison(best)}",
-      ]
-      @under_heading(lines + @fixed_prices())
+      (
+        "within the tolerance, {plan.name} can't save {saving.percent}%{provisos(earlier)}",
+        ["At best, {@comparison(best)}"] + @fixed_prices(),
+      )
     }
   }
 }

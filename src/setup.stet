@@ -158,6 +158,8 @@ spec fn CountryEntry.has_region(
   entries: [RegionEntry],
   plans: [Plan],
 ) -> Bool {
+  opaque
+
   region = found else return @region is none
   @region == region.name and any entry in entries {
     entry.name == region.name
@@ -244,6 +246,8 @@ spec fn CountryEntry.fixes_just(
   currency: Currency,
   plans: [Plan],
 ) -> Bool {
+  opaque
+
   (every name, _ in prices { @fixed.has(name) }) and every name, given in @fixed {
     (any plan in plans { plan.name == name })
       and prices.get(name) is some(price)
