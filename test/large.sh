@@ -16,3 +16,11 @@ printf 'currency,rate\nVND,900000000\n' > rates.csv
 "$PROGRAM" setup.json rates.csv --out prices.csv > report
 test "$(grep -c ',monthly,VND,90000000000000,$' prices.csv)" = 250
 test "$(grep -c ',yearly,VND,810000000000000,Save 25% ' prices.csv)" = 250
+
+# The same countries, with doubled targets, a fixed price and a floor.
+sed 's/"countries"/"regions": [{"name": "rich", "level_percent": 200}], &/
+  s/"keep": 900000/&, "floor": 900000/
+  s/"tax_percent": 0/&, "region": "rich", "fixed": {"monthly": "100000000000000"}/' setup.json > markets.json
+"$PROGRAM" markets.json rates.csv --out markets.csv > report
+test "$(grep -c ',monthly,VND,100000000000000,$' markets.csv)" = 250
+test "$(grep -c ',yearly,VND,900000000000000,Save 25% ' markets.csv)" = 250
