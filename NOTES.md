@@ -21,16 +21,10 @@ None.
 
 ## Other rules
 - My constraints are just those that README.md gives, and none is bent to give a country prices.
-- In a region, a plan's target is the level's percentage of its `keep`, rounded up to four decimals.
-  A level is a whole percent from 1 to 200. A region's own tolerance replaces the setup's.
-- A level under 100 rises to the lowest whole percent at which every target, once it's rounded, is at
-  least 10% above its floor, but never past 100. It's the same in all of a region's countries, so a
-  plan counts even where its price is fixed.
-- A floor is above zero and no more than `keep`. If it's above the tolerance's minimum, it takes that
-  one's place. A current price that's under both has the floor as its reason, whichever is higher.
-- A fixed price is text, and spaces around it are ignored, as in the current list. It needs a permitted
-  ending. Savings and floors bind it, the tolerance doesn't, and its miss doesn't count. If it replaces
-  a current price, the only reason is that the setup fixes it.
+- It's a target that's already rounded that has to be 10% above its floor.
+- A floor that's above the tolerance's minimum takes its place in NO PRICES too. A current price that's
+  under both has the floor as its reason, whichever is higher.
+- Spaces around a fixed price are ignored, as in the current list, but a number without quotes is refused.
 - Of several plans with no possible price, fixed or not, the earliest is reported. Where savings are
   the obstacle, all of the country's fixed prices are listed, even those that have no part in it.
 - A mistake in a region is refused even if no country uses it. A region may share a country's name.

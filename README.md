@@ -48,10 +48,13 @@ With `--current`, any other list is taken to be your draft, and is replaced.
 | `home_currency` | The currency that you're paid in. |
 | `store_fee_percent` | The store's share of a price without its tax. A country can have its own. |
 | `tolerance` | How far what you keep may be from its target: `below_percent` and `above_percent`. A wider tolerance means fewer changes. |
-| `plans` | Each has a `name`, the target that you'd like to `keep` of a sale in your home currency, and any `savings`. |
+| `plans` | Each has a `name`, the target that you'd like to `keep` of a sale in your home currency, and any `savings` or `floor`. |
 | `savings` | `{"percent": 30, "times": 12, "versus": "monthly"}` means at least 30% less than 12 × monthly. `versus` is a plan that's listed earlier. |
+| `floor` | The least that you'll keep of a sale anywhere, in your home currency. It's above zero, no more than `keep`, and has up to four decimals. |
+| `regions` | Optional. Each has a `name`, a `level_percent` that's a whole number from 1 to 200, and may have its own `tolerance`. |
 | `endings` | The permitted endings for each currency, such as `".99"` or `"9.99"`. One with no point is a whole amount's, so `"99"` permits 499 yen or 499.00 rupees. |
-| `countries` | Each has a `name`, a `currency` and a `tax_percent`. Add `"tax_in_price": false` where the tax is added at checkout. |
+| `countries` | Each has a `name`, a `currency` and a `tax_percent`. Add `"tax_in_price": false` where the tax is added at checkout. It may name its `region`, and have `fixed` prices. |
+| `fixed` | `{"monthly": "199"}` sets that plan's price in the country. It's text, written as in the price list, with a permitted ending. |
 
 **The rates** are CSV, with the columns `currency` and `rate`. A rate is how much of that currency one
 unit of your home currency buys, with up to ten decimals.
@@ -59,17 +62,42 @@ unit of your home currency buys, with up to ten decimals.
 **The price list** is CSV, with the columns `country`, `plan`, `currency`, `price` and `claims`.
 `--current` needs only the first four, and a plan that has no row gets a new price.
 
+## Pricing each market on its own terms
+[example/markets.json](example/markets.json) uses regions, floors and fixed prices:
+
+    tmp/main example/markets.json example/rates.csv
+
+    India (INR), emerging at 55% (raised from 40%)
+      monthly   299.00  keeps   2.4419 USD  new
+      yearly   2299.00  keeps  18.7761 USD  new
+      family    499.00  keeps   4.0753 USD  new, fixed
+      Claim for yearly: Save 35% compared with 12 × monthly
+      Claim for family: Save 58% compared with 4 × monthly
+
+- **A region** makes each plan's target a percentage of its `keep`, rounded up to four decimals.
+  Switzerland is premium, at 120%, so its monthly target is 5.10 dollars. Japan has no region, and aims
+  for 4.25. India and Brazil are emerging, which also has a wider tolerance than the setup's.
+- **A floor** raises a level that's under 100 until every target is at least 10% above its floor, but
+  never past 100. At 40%, yearly's target would be 13.60, against a floor of 17. It reaches 18.70 at
+  55%, so all three plans rise to 55%. The tolerance would then let yearly keep as little as 15.895, so
+  the floor takes that minimum's place.
+- **A fixed price** is used whatever the tolerance or the current list says, and the other plans are
+  chosen around it. In the United States, monthly is fixed at 5.99, though that keeps more than the
+  tolerance allows. Savings and floors still bind it: at 3.99, yearly couldn't save 30%, and the country
+  would have no prices. Nor would India, if the rupee fell so far that 499 kept less than 3 dollars.
+
 ## How prices are chosen
 What you keep is the price, less the tax in it, less the store's fee, divided by the rate. Python's
 decimal module calculates it, in src/proceeds.py.
 
-A country's prices *meet your constraints* if each has a permitted ending, each keeps an amount within
-the tolerance, and together they give every saving. Of all the sets of prices that do, it takes the
-one that:
+A country's prices *meet your constraints* if each has a permitted ending, none keeps less than its
+floor, each is the price that you fixed or, if you fixed none, keeps an amount within the country's
+tolerance of its target, and together they give every saving. Of all the sets of prices that do, it
+takes the one that:
 
 1. keeps your current prices, favoring the plans that you list first;
 2. then has the smallest worst miss among its new prices, as a percentage of the target that's rounded
-   up to four decimals;
+   up to four decimals, and not counting fixed prices;
 3. then is nearest the target for each plan in turn, taking the cheaper price in a tie.
 
 A price that has to change goes back toward its target, and not just inside the tolerance, so that
@@ -80,6 +108,7 @@ prices that stay, and that can leave it near the edge.
 - A row that's lost from the current list can't be told from a new plan, and gets a price marked "new".
 - Savings compare listed prices, without tax added at checkout. So 45.00 against 12 × 5.00 claims 25%,
   though it's 24.97% once 8.25% is added to each and rounded.
+- A region's level rises for a plan's floor even in a country where that plan's price is fixed.
 - Only savings put plans in order, so a family plan can cost less than a monthly one.
 - A currency code that isn't known gets two decimals, so YEN in place of JPY can give a price of 749.99.
 - Leading zeros in an ending set no minimum price, so `"080"` permits 80 yen as well as 1080.
@@ -88,7 +117,12 @@ prices that stay, and that can leave it near the edge.
 
 ## What's proved, checked and tested
 **Proved** of each country's prices, for every input:
-- Every price has a permitted ending, and what you keep of it is within the tolerance.
+- Every price has a permitted ending, and keeps at least its plan's floor, whether it's new, unchanged
+  or fixed.
+- A fixed price is listed exactly, or its country has no prices. What you keep of every other price is
+  within its own country's tolerance of its own country's target.
+- A region's level rises just as far as the floors need, and never past 100. Its targets are that
+  percentage of each `keep`, rounded up.
 - A plan shows each of its own savings and no other. The percentage is the real saving between the
   listed prices, rounded down, and is at least the one that you advertise.
 - Current prices that meet your constraints are all kept. One only changes if no set of prices that
@@ -96,15 +130,18 @@ prices that stay, and that can leave it near the edge.
 - Given the prices that stay, the new ones have the smallest worst miss, and are then the nearest for
   each plan in turn, as in steps 2 and 3 above. That's for any number of plans and any tolerance.
 - Every change has a reason. Each reason, with its figures, is true of the old price beside the other
-  plans' new ones.
+  plans' new ones. Where a fixed price replaces it, that's the only reason.
 - A country is left without prices only if no set of prices meets your constraints. So long as Python
   answers rightly, deciding them never crashes or runs forever.
 
 **Proved** of what's read, printed and saved:
 - No plan, saving or country in your setup is left out, and no two plans or countries share a name.
+- Each plan has the floor that you gave it. Each country has the region that it names, with that
+  region's level and tolerance, and just the fixed prices that you gave it.
 - The current prices are just those in the rows of your file, each for its own country and plan.
 - The report has a section for each country, with the prices, amounts kept, claims and reasons that
-  were decided for it, each under its own plan, or else with NO PRICES.
+  were decided for it, each under its own plan, or else with NO PRICES. Its heading gives any region
+  and level, and just the fixed prices are marked as fixed.
 - Its last line counts each country once, and as unchanged only if all of its prices are.
 - A saved list has one row for each plan in each country, and no others, with the same prices and
   claims as the report.
@@ -122,12 +159,14 @@ any price.
 
 **Only tested,** which is where those proofs stop:
 - Parsing the command line, the JSON and the CSV. The proofs start from the parsed fields and rows.
-- Taking the rates, taxes, fees and tolerance from your files, what an ending's text permits, and how
-  many decimals each currency has.
+- Taking the rates, taxes, fees and the setup's own tolerance from your files, what an ending's text
+  permits, and how many decimals each currency has.
 - In the report, lining up each plan's cells in columns, and the explanation after NO PRICES. The
   savings that an explanation blames are checked by trying every combination.
 - That an empty file, a draft and a list with only empty extra columns aren't refused.
+- That a good setup isn't refused, and that a floor that's more than its `keep` is.
 - Error messages and exit codes, and that a crash leaves the old list or the new one.
 
-The search is also compared with trying every combination, for up to six plans, and test/drift.py
-audits the built program's reports and lists through a year of drifting rates.
+The search is also compared with trying every combination, for up to six plans, or four with regions,
+floors and fixed prices. test/drift.py audits the built program's reports and lists for both examples,
+through a year of drifting rates.
