@@ -78,19 +78,24 @@ pub fn Setup.currency_codes(self) -> List<Str> {
   @file.countries.map(country => country.currency[..])
 }
 
-// Whether these are all of the setup's countries, each with its own currency, endings, region and
-// fixed prices.
+// Whether these are all of the setup's countries.
 pub spec fn Setup.has_countries(self, countries: [Country]) -> Bool {
-  countries.size == @file.countries.size and every at, entry in @file.countries {
-    Country { name, currency, endings, region, fixed, .. } = countries[at]
-    name == entry.name
-      and currency.code == entry.currency
-      and @file.endings.get(entry.currency) is some(texts)
-      and endings.size == texts.size
-      and every index, text in texts { Ending.read(text, currency) == endings[index] }
-      and entry.has_region(region, @file.regions, @policy.plans)
-      and entry.fixes_just(fixed, currency, @policy.plans)
-  }
+  countries.size == @file.countries.size
+    and every at, entry in @file.countries { @has_country(entry, countries[at]) }
+}
+
+// Whether a country has its entry's own currency, endings, region and fixed prices.
+spec fn Setup.has_country(self, entry: CountryEntry, country: Country) -> Bool {
+  opaque
+
+  Country { name, currency, endings, region, fixed, .. } = country
+  name == entry.name
+    and currency.code == entry.currency
+    and @file.endings.get(entry.currency) is some(texts)
+    and endings.size == texts.size
+    and every index, text in texts { Ending.read(text, currency) == endings[index] }
+    and entry.has_region(region, @file.regions, @policy.plans)
+    and entry.fixes_just(fixed, currency, @policy.plans)
 }
 
 // Gives each country its endings, its region, its fixed prices and today's rate.
@@ -100,21 +105,25 @@ pub fn Setup.countries(self, rates: Map<Text, Rate>) -> List<Country> {
     every country in result { rates.get(country.currency.code) == country.terms.rate }
   }
 
-  @file.countries.map(entry => {
-    currency = read_currency(entry.currency)
-    endings = read_endings(@file.endings, currency)
-    rate = rates.get(currency.code)
-      else fail Invalid { message: "{entry.name} uses {currency.code}, which has no exchange rate" }
-    terms = Terms {
-      tax: if entry.tax_in_price { entry.tax_percent } else { 0 },
-      fee: entry.store_fee_percent else @file.store_fee_percent,
-      rate,
-    }
+  @file.countries.map(entry => @country(entry, rates))
+}
 
-    region = read_region(entry, @file.regions, @policy.plans)
-    fixed = read_fixed(entry, currency, endings, @policy.plans)
-    Country { name: entry.name, currency, endings, terms, region, fixed }
-  })
+fn Setup.country(self, entry: CountryEntry, rates: Map<Text, Rate>) -> Country {
+  claim if succeeds { result.name == entry.name and @has_country(entry, result) }
+
+  currency = read_currency(entry.currency)
+  endings = read_endings(@file.endings, currency)
+  rate = rates.get(currency.code)
+    else fail Invalid { message: "{entry.name} uses {currency.code}, which has no exchange rate" }
+  terms = Terms {
+    tax: if entry.tax_in_price { entry.tax_percent } else { 0 },
+    fee: entry.store_fee_percent else @file.store_fee_percent,
+    rate,
+  }
+
+  region = read_region(entry, @file.regions, @policy.plans)
+  fixed = read_fixed(entry, currency, endings, @policy.plans)
+  Country { name: entry.name, currency, endings, terms, region, fixed }
 }
 
 // A few of the decoder's messages already have the line in the middle, so it's moved to the front.
