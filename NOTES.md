@@ -1,7 +1,11 @@
 # Notes
 
 ## Open questions
-None.
+- **Is it right that a round figure is never rounded up?** The ticket asks for the nearest multiple of
+  the step, which at a step of 5 would show a saving of 33% as 35%. That breaks rule 3, so it shows 30%,
+  and 3% stays 3%.
+- **May a round figure be under the saving that I advertise?** Taken to be yes, since rule 4 is about
+  the real saving. If I advertise 32% with a step of 5, a saving of 34% shows 30%.
 
 ## Rules that must always hold
 1. Every price has one of the endings that I permit.
@@ -18,6 +22,7 @@ None.
 9. If I give no current list, a file with anything in it is never replaced.
 10. Saving over my current list never drops what I wrote in columns of my own.
 11. No price, whether new, unchanged or fixed, keeps less than its plan's floor.
+12. The claims' step never changes a price, a reason, or whether a country has prices.
 
 ## Other rules
 - My constraints are just those that README.md gives, and none is bent to give a country prices.
@@ -26,12 +31,17 @@ None.
   under both has the floor as its reason, whichever is higher.
 - Spaces around a fixed price are ignored, as in the current list, but a number without quotes is refused.
 - Of several plans with no possible price, fixed or not, the earliest is reported. Where savings are
-  the obstacle, all of the country's fixed prices are listed, even those that have no part in it.
+  the obstacle, all of the country's fixed prices are listed, even those that have no part in it. So
+  is each other plan's floor, if it's above the minimum of the country's own tolerance and target, once
+  that minimum is rounded up to four decimals.
 - A mistake in a region is refused even if no country uses it. A region may share a country's name.
 - A sale's tax and fee are each rounded half up to the currency's smallest unit. What's kept is
   rounded down to four decimals of the home currency. The tolerance includes its edges.
-- A claim is the country's own saving, rounded down to a whole percent. An advertised saving is a
-  whole percent from 1 to 99. Other percentages and targets have up to four decimals.
+- A claim is the country's own saving, rounded down to a multiple of `claim_step_percent`, which is a
+  whole number from 1 to 25. With no step, or a saving that's under it, it's rounded down to a whole
+  percent.
+- An advertised saving is a whole percent from 1 to 99. Other percentages and targets have up to four
+  decimals.
 - A reason for a change is a constraint that the old price would break beside the other plans' new
   prices. A missed saving is only given if the old price has no fault of its own.
 - Where savings leave a country without prices, the report names just those that can't be given
