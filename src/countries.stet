@@ -1,7 +1,7 @@
 // A country's candidate prices. They're found by bisection and never listed, since a short ending
 // in a weak currency can permit billions of them.
 import ./endings { Ending, at_or_below, has_ending, midway, permits }
-import ./ladder { Plan, Span }
+import ./ladder { Keep, Plan, Span }
 import ./money { Currency, Price, max_price }
 import ./policy { Band, Policy, Target, Tolerance, is_tolerable }
 import ./proceeds { Kept, Proceeds, Terms, amount_kept }
@@ -65,6 +65,16 @@ pub fn Country.tolerance(self, policy: Policy) -> Tolerance {
   @region?.tolerance else policy.tolerance
 }
 
+// Returns the plan's floor, if it's above the tolerance's minimum here.
+pub fn Country.binding_floor(self, policy: Policy, plan: Plan) -> Keep? {
+  claim result is none or result == plan.floor
+  claim (result is none) == every kept: Kept {
+    if @tolerates(policy, plan, kept) { plan.clears_floor(kept) }
+  }
+
+  plan.missed_floor(@tolerance(policy).band(@target(plan)).least)
+}
+
 // A floor that's above the tolerance's minimum takes its place.
 pub fn Country.band(self, policy: Policy, plan: Plan) -> Band {
   claim every kept: Kept {
@@ -79,7 +89,7 @@ pub fn Country.band(self, policy: Policy, plan: Plan) -> Band {
   }
 
   band = @tolerance(policy).band(@target(plan))
-  floor = plan.missed_floor(band.least) else return band
+  floor = @binding_floor(policy, plan) else return band
   Band { ..band, least: floor.units }
 }
 

@@ -736,3 +736,21 @@ test "a fixed price needs a permitted ending" with scenarios {
     expect read_file("new") is none
   })
 }
+
+test "a floor that holds a price up is named" with scenarios {
+  floors = [("monthly", "1.5"), ("yearly", "34"), ("family", "3")]
+  stdout = """
+    United States (USD)
+      NO PRICES: within the tolerance, yearly can't save 30%
+      At best, yearly at 40.49 saves 24% against 12 × monthly at 4.49
+      monthly is fixed at 4.49
+      yearly has a floor of 34.0000 USD
+
+    Countries: 0 unchanged, 0 with new prices, 1 with no prices
+
+    """
+  with_tool(() => {
+    ran = run_markets([us + fixed("monthly", "4.49")], none, floors)
+    expect ran.exit_code == 1 and ran.stdout == stdout and read_file("new") is none
+  })
+}

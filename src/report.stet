@@ -110,7 +110,7 @@ fn Section.describe(self, obstacle: Obstacle) -> (Text, List<Text>) {
       best = Shortfall { plan: obstacle.plan, saving, price: lowest, versus_price: highest }
       (
         "within the tolerance, {plan.name} can't save {saving.percent}%{provisos(earlier)}",
-        ["At best, {@comparison(best)}"] + @fixed_prices(),
+        ["At best, {@comparison(best)}"] + @fixed_prices() + @binding_floors(),
       )
     }
   }
@@ -122,6 +122,15 @@ fn Section.fixed_prices(self) -> List<Text> {
 
 fn Section.fixed_at(self, plan: Plan, price: Price) -> Text {
   "{plan.name} is fixed at {@local(price)}"
+}
+
+// A wider tolerance wouldn't lower these plans' prices.
+fn Section.binding_floors(self) -> List<Text> {
+  @policy.plans.filter_map(plan => {
+    if @country.fixes(plan) { return none }
+    floor = try @country.binding_floor(@policy, plan)
+    "{plan.name} has a floor of {@home(floor.units)}"
+  })
 }
 
 // Words the savings of these plans as the end of a sentence, which is empty if they have none.

@@ -1,6 +1,7 @@
 import ./fixtures { duty_free, fixing, three_plans, within_ten_percent }
-import ./ladder { Plans }
+import ./ladder { Keep, Plans }
 import ./model { Case }
+import ./policy { Tolerance }
 import ./savings { Saving }
 
 fn report_on(
@@ -138,6 +139,40 @@ test "a saving that's out of reach is followed by every fixed price, in the plan
       monthly is fixed at 3.99
       family is fixed at 4.99
     """
+}
+
+// Yearly can't give its saving. The tolerance's minimums are 4.5, 49.5 and 8.1.
+fn with_floors(floors: [Keep?]) -> Plans {
+  var plans = three_plans(5, 55, 9)
+  for at, floor in floors { plans[at].floor = floor }
+  plans
+}
+
+test "after the fixed prices come the other plans' floors, in the plans' order" {
+  expect report_on(with_floors([5, 52.5, 9]), country: fixing([("family", 999)])).trim() == """
+    Freeport (EUR)
+      NO PRICES: within the tolerance, yearly can't save 30%
+      At best, yearly at 52.99 saves 19% against 12 × monthly at 5.49
+      family is fixed at 9.99
+      monthly has a floor of 5.0000 USD
+      yearly has a floor of 52.5000 USD
+    """
+}
+
+test "a floor is only named if it's above the tolerance's minimum" {
+  expect not report_on(with_floors([1, 49.5, none])).contains("floor")
+  expect report_on(with_floors([1, 49.5001, none]))
+    .ends_with("at 5.49\n  yearly has a floor of 49.5001 USD\n\n")
+}
+
+test "it's the country's own minimum that a floor has to be above" {
+  wider = Region { name: "a", asked: 100, level: 100, tolerance: Tolerance { below: 20, above: 5 } }
+  expect report_on(with_floors([1, 49.5, none]), country: Country { ..duty_free(1), region: wider })
+    .ends_with("at 4.99\n  yearly has a floor of 49.5000 USD\n\n")
+
+  richer = Region { name: "b", asked: 120, level: 120, tolerance: none }
+  expect report_on(with_floors([5, 55, 9]), country: Country { ..duty_free(1), region: richer })
+    .ends_with("against 12 × monthly at 6.49\n\n")
 }
 
 // A saving, and the name of the plan that advertises it.
