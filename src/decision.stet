@@ -5,24 +5,26 @@ import ./ladder { Plan, Plans, gives_savings }
 import ./money { Price }
 import ./policy { Policy }
 import ./proceeds { Proceeds, RightAnswers }
-import ./savings { Saving, really_saves }
+import ./savings { ClaimStep, Saving, really_saves, round_figure }
 import ./search { holds_what_it_can, is_nearest }
 
 pub type Status = added | unchanged | changed(from: Quote, reasons: List<Breach>)
 
-// A plan can be shown as saving `percent`, which is at least the advertised percentage.
+// A plan can be shown as saving up to `percent`, which is at least the advertised percentage.
 pub data Claim { percent: Int, advertised: Saving }
 
 // How a claim has to read, in the report and in the price list.
-pub spec fn Claim.words(self, policy: Policy) -> [u8] {
+pub spec fn Claim.words(self, policy: Policy, step: ClaimStep) -> [u8] {
   versus = policy.plans.get(@advertised.versus) else return []
-  "Save {@percent}% compared with {@advertised.times} × {versus.name}".bytes
+  figure = round_figure(@percent, step)
+  "Save {figure}% compared with {@advertised.times} × {versus.name}".bytes
 }
 
-pub fn Claim.wording(self, policy: Policy) -> Text {
-  claim result == @words(policy)
+pub fn Claim.wording(self, policy: Policy, step: ClaimStep) -> Text {
+  claim result == @words(policy, step)
 
-  "Save {@percent}% compared with {@advertised.times} × {policy.plans[@advertised.versus].name}"
+  figure = round_figure(@percent, step)
+  "Save {figure}% compared with {@advertised.times} × {policy.plans[@advertised.versus].name}"
 }
 
 // What's decided for one plan.
@@ -101,15 +103,14 @@ pub fn decide(policy: Policy, country: Country, current: [Price?]) -> List<Rung>
     }
   }
 
-  // No buyer is promised more than they save.
+  // No buyer is promised more than they save, whatever the step.
   claim if succeeds {
     every rung in result {
       every shown in rung.claims {
-        really_saves(
-          shown.percent,
-          rung.quote.price,
-          shown.advertised.times * result[shown.advertised.versus].quote.price,
-        )
+        full = shown.advertised.times * result[shown.advertised.versus].quote.price
+        every step: ClaimStep {
+          really_saves(round_figure(shown.percent, step), rung.quote.price, full)
+        }
       }
     }
   }

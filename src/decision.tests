@@ -19,7 +19,7 @@ test "a plan with two savings shows each against its own plan" {
   plans = three_plans(5, 40, 9) + [Plan { name: "family yearly", keep: 70, savings: both }]
   policy = within_ten_percent(plans)
   rungs = decide(policy, duty_free(1), [none, none, none, none])
-  expect rungs[3].claims.map(shown => shown.wording(policy))
+  expect rungs[3].claims.map(shown => shown.wording(policy, step: 1))
     == ["Save 35% compared with 12 × family", "Save 56% compared with 4 × yearly"]
 }
 

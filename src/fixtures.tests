@@ -51,3 +51,7 @@ pub const setup_text = `
     ]
   }
   `
+
+pub fn with_step(setup: Str, step: Str) -> Text {
+  setup.replace(`"endings"`, `"claim_step_percent": ` + step + `, "endings"`)
+}

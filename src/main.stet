@@ -8,6 +8,7 @@ import ./policy { Policy }
 import ./price_list { Current }
 import ./rates
 import ./report
+import ./savings { ClaimStep }
 import ./setup
 import ./verdict { Verdict }
 
@@ -31,7 +32,7 @@ claim before io.save(_, text, _) {
   last read_inputs returned inputs
     and last decide_all returned verdicts
     and are_right(inputs, verdicts)
-    and price_list.lists(text, inputs.policy, inputs.countries, verdicts)
+    and price_list.lists(text, inputs.policy, inputs.step, inputs.countries, verdicts)
 }
 
 const exit_unpriced: u8 = 1
@@ -47,13 +48,14 @@ fn load<T: Owned>(file: cli.File, parse: fn(Str) -> T fails Invalid) -> T {
   parse(text) catch e { fail bad_input("{file}: {e.message}") }
 }
 
-data Inputs { policy: Policy, countries: List<Country>, current: Current }
+data Inputs { policy: Policy, step: ClaimStep, countries: List<Country>, current: Current }
 
 fn read_inputs(options: Options) -> Inputs {
-  // The plans and the countries are those of her setup.
+  // The plans, the step and the countries are those of her setup.
   claim if succeeds {
     last setup.read returned given
       and identical(result.policy, given.policy)
+      and result.step == given.claim_step()
       and given.has_countries(result.countries)
       and any io.read_text(path, _) returned text {
         path == options.setup.path() and given.is_from(text)
@@ -83,12 +85,12 @@ fn read_inputs(options: Options) -> Inputs {
     none => Current.empty()
   }
 
-  Inputs { policy: given.policy, countries, current }
+  Inputs { policy: given.policy, step: given.claim_step(), countries, current }
 }
 
 // Whether there's a right verdict for each country in turn, given its own current prices.
 spec fn are_right(inputs: Inputs, verdicts: [Verdict]) -> Bool {
-  Inputs { policy, countries, current } = inputs
+  Inputs { policy, countries, current, .. } = inputs
   verdicts.size == countries.size and every at, country in countries {
     verdicts[at].is_right(policy, country, current.prices_of(country, policy.plans))
   }
@@ -97,7 +99,7 @@ spec fn are_right(inputs: Inputs, verdicts: [Verdict]) -> Bool {
 fn decide_all(inputs: Inputs) -> List<Verdict> {
   claim are_right(inputs, result)
 
-  Inputs { policy, countries, current } = inputs
+  Inputs { policy, countries, current, .. } = inputs
   countries.map(country => Verdict.of(policy, country, current.prices_in(country, policy.plans)))
 }
 
@@ -130,7 +132,7 @@ fn refuse_to_lose_list(options: Options) {
   }
 }
 
-fn publish(policy: Policy, countries: [Country], verdicts: [Verdict], out: Path?) {
+fn publish(policy: Policy, step: ClaimStep, countries: [Country], verdicts: [Verdict], out: Path?) {
   proved require verdicts.size == countries.size
 
   // The current list is never replaced by one that lacks a country, or before the reasons for its
@@ -144,11 +146,11 @@ fn publish(policy: Policy, countries: [Country], verdicts: [Verdict], out: Path?
       or io.write_stdout failed _
       or io.save failed _)
 
-  io.write_stdout(report.write(policy, countries, verdicts)) catch e {
+  io.write_stdout(report.write(policy, step, countries, verdicts)) catch e {
     fail Failure { exit_code: exit_output_lost, message: "the report is incomplete: {e}" }
   }
 
-  list = price_list.write(policy, countries, verdicts) else {
+  list = price_list.write(policy, step, countries, verdicts) else {
     unpriced = verdicts.count(verdict => verdict is :unpriced(_))
     message =
       "{unpriced.with_noun("country", "countries")} can't be priced, so there's no price list"
@@ -174,7 +176,7 @@ fn run(options: Options) {
     last read_inputs returned inputs
       and last decide_all returned verdicts
       and are_right(inputs, verdicts)
-      and report.shows(text, inputs.policy, inputs.countries, verdicts)
+      and report.shows(text, inputs.policy, inputs.step, inputs.countries, verdicts)
   }
 
   // Success means that the report was printed, and that the list was saved where she asked.
@@ -204,7 +206,7 @@ fn run(options: Options) {
   // This comes after the search, so that it sees a file that was saved in the meantime. It can't
   // come after the report, which may be going to the same place, as with --out /dev/stdout.
   refuse_to_lose_list(options)
-  publish(inputs.policy, inputs.countries, verdicts, options.out?.path())
+  publish(inputs.policy, inputs.step, inputs.countries, verdicts, options.out?.path())
 }
 
 fn main() -> u8 {

@@ -4,7 +4,7 @@ import file_details
 import json
 import random
 import server/scenarios { CommandResult, check_all_or_nothing, read_file, run_command, write_file }
-import ./fixtures { setup_text }
+import ./fixtures { setup_text, with_step }
 
 fn with_tool(scene: fn()) {
   files: [(Str, [u8])] = [("setup", setup_text), ("rates", "currency,rate\nJPY,150\n")]
@@ -525,14 +525,16 @@ fn run_markets(
   countries: [Text],
   current: Str? = none,
   floors: [(Str, Str)] = [],
+  step: Int? = none,
+  yen: Int = 150,
 ) -> CommandResult {
   var setup = markets_setup.replace("COUNTRIES", countries.map(fields => "\{{fields}}").join(", "))
   for (plan, floor) in floors {
     setup = setup.replace("\"{plan}\", ", "\"{plan}\", \"floor\": {floor}, ")
   }
 
-  write_file("setup", setup)
-  write_file("rates", "currency,rate\nBRL,6.2\nCHF,0.82\nEUR,0.88\nINR,88.2\nJPY,150\n")
+  write_file("setup", if step is some(percent) { with_step(setup, "{percent}") } else { setup })
+  write_file("rates", "currency,rate\nBRL,6.2\nCHF,0.82\nEUR,0.88\nINR,88.2\nJPY,{yen}\n")
   write_file("list", current else return run_command("setup rates --out new"))
   run_command("setup rates --current list --out new")
 }
@@ -750,7 +752,179 @@ test "a floor that holds a price up is named" with scenarios {
 
     """
   with_tool(() => {
-    ran = run_markets([us + fixed("monthly", "4.49")], none, floors)
+    ran = run_markets([us + fixed("monthly", "4.49")], none, floors, step: each(none, 5))
     expect ran.exit_code == 1 and ran.stdout == stdout and read_file("new") is none
+  })
+}
+
+test "a step gives the report and the saved list the same round figures" with scenarios {
+  stdout = """
+    Switzerland (CHF), premium at 120%
+      monthly   5.50  keeps   5.2804 USD  new
+      yearly   42.50  keeps  40.7560 USD  new
+      family    9.50  keeps   9.1097 USD  new
+      Claim for yearly: Save 35% compared with 12 × monthly
+      Claim for family: Save 55% compared with 4 × monthly
+
+    Japan (JPY)
+      monthly   800  keeps   4.1200 USD  new
+      yearly   6600  keeps  34.0000 USD  new
+      family   1400  keeps   7.2133 USD  new, fixed
+      Claim for yearly: Save 30% compared with 12 × monthly
+      Claim for family: Save 55% compared with 4 × monthly
+
+    Countries: 0 unchanged, 2 with new prices, 0 with no prices
+
+    """
+  saved = """
+    country,plan,currency,price,claims
+    Switzerland,monthly,CHF,5.50,
+    Switzerland,yearly,CHF,42.50,Save 35% compared with 12 × monthly
+    Switzerland,family,CHF,9.50,Save 55% compared with 4 × monthly
+    Japan,monthly,JPY,800,
+    Japan,yearly,JPY,6600,Save 30% compared with 12 × monthly
+    Japan,family,JPY,1400,Save 55% compared with 4 × monthly
+
+    """
+  with_tool(() => {
+    ran = run_markets([switzerland + premium, japan + fixed("family", "1400")], step: 5)
+    expect ran == CommandResult { stdout } and read_file("new") == saved
+  })
+}
+
+test "a country whose claims are rounded still counts as unchanged" with scenarios {
+  current = us_list.replace("39.99", "40.49").replace("8.99", "9.49")
+    + "Japan,monthly,JPY,800\nJapan,yearly,JPY,6600\nJapan,family,JPY,1480"
+  stdout = """
+    United States (USD)
+      monthly   4.99  keeps   4.2400 USD  unchanged
+      yearly   40.49  keeps  34.4200 USD  unchanged
+      family    9.49  keeps   8.0700 USD  unchanged
+      Claim for yearly: Save 30% compared with 12 × monthly
+      Claim for family: Save 50% compared with 4 × monthly
+
+    Japan (JPY)
+      monthly   880  keeps   4.2500 USD  was 800
+      yearly   6600  keeps  31.8750 USD  unchanged
+      family   1480  keeps   7.1437 USD  unchanged
+      Claim for yearly: Save 35% compared with 12 × monthly
+      Claim for family: Save 55% compared with 4 × monthly
+      Why monthly changed: 800 keeps 3.8625 USD, under the minimum of 3.9100 USD
+
+    Countries: 1 unchanged, 1 with new prices, 0 with no prices
+
+    """
+  with_tool(() => {
+    expect run_markets([us, japan], current, step: 5, yen: 160) == CommandResult { stdout }
+  })
+}
+
+test "a saving that's midway between two round figures shows the lower" with scenarios {
+  stdout = """
+    United States (USD)
+      monthly   4.99  keeps   4.2400 USD  new
+      yearly   39.99  keeps  33.9900 USD  new
+      family    8.99  keeps   7.6400 USD  new
+      Claim for yearly: Save 30% compared with 12 × monthly
+      Claim for family: Save 50% compared with 4 × monthly
+
+    Switzerland (CHF), premium at 120%
+      monthly   5.50  keeps   5.2804 USD  new
+      yearly   42.50  keeps  40.7560 USD  new
+      family   10.00  keeps   9.5853 USD  new, fixed
+      Claim for yearly: Save 30% compared with 12 × monthly
+      Claim for family: Save 50% compared with 4 × monthly
+
+    Countries: 0 unchanged, 2 with new prices, 0 with no prices
+
+    """
+  with_tool(() => {
+    expect run_markets([us, switzerland + premium + fixed("family", "10.00")], step: 10)
+      == CommandResult { stdout }
+  })
+}
+
+fn run_us_in_fives(plans: [Str], current_rows: Str) -> CommandResult {
+  write_us_setup(plans, 8, 12)
+  write_file("setup", with_step(read_file("setup") else panic("it was just written"), "5"))
+  run_with_current(current_rows)
+}
+
+test "each saving is rounded by itself, unless it has no round figure" with scenarios {
+  plans = [
+    `{"name": "monthly", "keep": 4.25}`,
+    `{"name": "half-year", "keep": 25, "savings": [{"percent": 1, "times": 6, "versus": "monthly"}]}`,
+    `{"name": "yearly", "keep": 34.4, "savings": [{"percent": 30, "times": 12, "versus": "monthly"}`,
+    `{"percent": 25, "times": 2, "versus": "half-year"}]}`,
+  ]
+  rows = """
+    United States,monthly,USD,5.49
+    United States,half-year,USD,31.99
+    United States,yearly,USD,44.49
+    """
+  stdout = """
+    United States (USD)
+      monthly     5.49  keeps   4.6700 USD  unchanged
+      half-year  31.99  keeps  27.1900 USD  unchanged
+      yearly     44.49  keeps  37.8200 USD  unchanged
+      Claim for half-year: Save 2% compared with 6 × monthly
+      Claim for yearly: Save 30% compared with 12 × monthly
+      Claim for yearly: Save 30% compared with 2 × half-year
+
+    Countries: 1 unchanged, 0 with new prices, 0 with no prices
+
+    """
+  with_tool(() => {
+    expect run_us_in_fives(plans, rows) == CommandResult { stdout }
+  })
+}
+
+test "a reason's percentages aren't rounded" with scenarios {
+  plans = [
+    `{"name": "monthly", "keep": 4.25}`,
+    `{"name": "yearly", "keep": 34.4, "savings": [{"percent": 30, "times": 12, "versus": "monthly"}]}`,
+    `{"name": "family", "keep": 7.65, "savings": [{"percent": 50, "times": 4, "versus": "monthly"}]}`,
+  ]
+  rows = """
+    United States,monthly,USD,4.99
+    United States,yearly,USD,43.49
+    United States,family,USD,9.49
+    """
+  stdout = """
+    United States (USD)
+      monthly   4.99  keeps   4.2400 USD  unchanged
+      yearly   40.49  keeps  34.4200 USD  was 43.49
+      family    9.49  keeps   8.0700 USD  unchanged
+      Claim for yearly: Save 30% compared with 12 × monthly
+      Claim for family: Save 50% compared with 4 × monthly
+      Why yearly changed: yearly at 43.49 saves 27% against 12 × monthly at 4.99, short of the advertised 30%
+
+    Countries: 0 unchanged, 1 with new prices, 0 with no prices
+
+    """
+  with_tool(() => {
+    expect run_us_in_fives(plans, rows) == CommandResult { stdout }
+  })
+}
+
+test "a step changes nothing but the claims, and never raises one" with scenarios {
+  // The real savings are 33% and 54%, and the advertised ones are 30% and 50%.
+  (step, yearly, family) = each((1, 33, 54), (5, 30, 50), (7, 28, 49), (20, 20, 40), (25, 25, 50))
+  current = us_list.replace("39.99", "43.49")
+  with_tool(() => {
+    plain = run_markets([us], current).stdout + (read_file("new") else panic("it wasn't saved"))
+    rounded = run_markets([us], current, step: step).stdout
+      + (read_file("new") else panic("it wasn't saved"))
+    expect plain.count("Save 33%") == 2 and plain.count("Save 54%") == 2
+    expect rounded
+      == plain.replace("Save 33%", "Save {yearly}%").replace("Save 54%", "Save {family}%")
+  })
+}
+
+test "a step that's out of range is refused" with scenarios {
+  with_tool(() => {
+    ran = run_markets([us], step: each(0, 26))
+    expect ran is CommandResult { exit_code: 2, stdout: "", .. }
+    expect ran.stderr.contains("claim_step_percent") and read_file("new") is none
   })
 }

@@ -6,6 +6,7 @@ import ./input { Invalid }
 import ./ladder { Plan }
 import ./money { Price }
 import ./policy { Policy }
+import ./savings { ClaimStep }
 import ./verdict { Verdict }
 
 const saved_headings: List<Text> = ["country", "plan", "currency", "price", "claims"]
@@ -162,17 +163,25 @@ fn is_saved(headings: [Text], at: Size) -> Bool {
 
 // Whether the text is CSV that has a row for each plan in each country, and after its heading no
 // other, with just what was decided for that plan.
-pub spec fn lists(text: [u8], policy: Policy, countries: [Country], verdicts: [Verdict]) -> Bool {
+pub spec fn lists(
+  text: [u8],
+  policy: Policy,
+  step: ClaimStep,
+  countries: [Country],
+  verdicts: [Verdict],
+) -> Bool {
   opaque
 
   any rows: List<List<Text>> {
-    csv.is_written_table(text, rows, ',', true) and is_table_of(rows, policy, countries, verdicts)
+    csv.is_written_table(text, rows, ',', true)
+      and is_table_of(rows, policy, step, countries, verdicts)
   }
 }
 
 spec fn is_table_of(
   rows: [List<Text>],
   policy: Policy,
+  step: ClaimStep,
   countries: [Country],
   verdicts: [Verdict],
 ) -> Bool {
@@ -182,46 +191,53 @@ spec fn is_table_of(
       verdicts.get(index) is some(:priced(rungs)) and every at, plan in policy.plans {
         rungs.get(at) is some(rung)
           and rows.get(1 + index * policy.plans.size + at) is some(row)
-          and is_row_of(row, policy, country, plan, rung)
+          and is_row_of(row, policy, step, country, plan, rung)
       }
     }
 }
 
-spec fn is_row_of(row: [Text], policy: Policy, country: Country, plan: Plan, rung: Rung) -> Bool {
+spec fn is_row_of(
+  row: [Text],
+  policy: Policy,
+  step: ClaimStep,
+  country: Country,
+  plan: Plan,
+  rung: Rung,
+) -> Bool {
   opaque
 
   row.size == 5
     and row[..3] == [country.name, plan.name, country.currency.code]
     and row[3] == fixed_point_text(rung.quote.price, country.currency.decimals)
-    and row[4] == rung.claims.map(shown => shown.words(policy)).join("; ")
+    and row[4] == rung.claims.map(shown => shown.words(policy, step)).join("; ")
 }
 
 // Writes a price list that can be the next run's current one, unless a country has no prices.
-pub fn write(policy: Policy, countries: [Country], verdicts: [Verdict]) -> Text? {
+pub fn write(policy: Policy, step: ClaimStep, countries: [Country], verdicts: [Verdict]) -> Text? {
   proved require verdicts.size == countries.size
 
   claim (result is none) == verdicts.any(verdict => verdict is :unpriced(_))
-  claim if result is some(text) { lists(text, policy, countries, verdicts) }
+  claim if result is some(text) { lists(text, policy, step, countries, verdicts) }
 
   var rows: List<List<Text>> = [saved_headings]
   for index, country in countries {
-    invariant is_table_of(rows, policy, countries[..index], verdicts)
+    invariant is_table_of(rows, policy, step, countries[..index], verdicts)
 
     :priced(rungs) = verdicts[index] else return none
     rows += List.filled_by(
       policy.plans.size,
-      at => cells(policy, country, policy.plans[at], rungs[at]),
+      at => cells(policy, step, country, policy.plans[at], rungs[at]),
     )
   }
 
   to_csv(rows)
 }
 
-fn cells(policy: Policy, country: Country, plan: Plan, rung: Rung) -> List<Text> {
-  claim is_row_of(result, policy, country, plan, rung)
+fn cells(policy: Policy, step: ClaimStep, country: Country, plan: Plan, rung: Rung) -> List<Text> {
+  claim is_row_of(result, policy, step, country, plan, rung)
 
   price = country.currency.write(rung.quote.price)
-  claims = rung.claims.map(shown => shown.wording(policy)).join("; ")
+  claims = rung.claims.map(shown => shown.wording(policy, step)).join("; ")
   [country.name, plan.name, country.currency.code, price, claims]
 }
 

@@ -10,23 +10,24 @@ import ./money { Price }
 import ./policy { Policy }
 import ./proceeds { Kept }
 import ./regions { Region }
+import ./savings { ClaimStep }
 import ./search { Obstacle }
 import ./verdict { Verdict }
 
-pub fn write(policy: Policy, countries: [Country], verdicts: [Verdict]) -> Text {
+pub fn write(policy: Policy, step: ClaimStep, countries: [Country], verdicts: [Verdict]) -> Text {
   proved require verdicts.size == countries.size
 
-  claim shows(result, policy, countries, verdicts)
+  claim shows(result, policy, step, countries, verdicts)
 
   sections = List.filled_by(
     countries.size,
-    at => Section { policy, country: countries[at] }.write(verdicts[at]),
+    at => Section { policy, step, country: countries[at] }.write(verdicts[at]),
   )
   sections.join("") + summary(verdicts)
 }
 
 // One country's part of the report.
-data Section { policy: read Policy, country: read Country }
+data Section { policy: read Policy, step: ClaimStep, country: read Country }
 
 fn Section.write(self, verdict: Verdict) -> Text {
   claim @shows(result, verdict)
@@ -64,7 +65,7 @@ fn Section.claims(self, rungs: [Rung]) -> List<Text> {
   var lines = List<Text>()
   for at, rung in rungs {
     name = @policy.plans[at].name
-    lines += rung.claims.map(shown => "Claim for {name}: {shown.wording(@policy)}")
+    lines += rung.claims.map(shown => "Claim for {name}: {shown.wording(@policy, @step)}")
   }
 
   lines

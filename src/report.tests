@@ -10,7 +10,7 @@ fn report_on(
   country: Country = duty_free(1),
 ) -> Text {
   policy = within_ten_percent(plans)
-  Section { policy, country }.write(Verdict.of(policy, country, current))
+  Section { policy, step: 1, country }.write(Verdict.of(policy, country, current))
 }
 
 test "a section has the prices, the claims and the reasons" {
@@ -197,7 +197,7 @@ test "the savings that NO PRICES names can't all be given, and any fewer can" (s
   verdict = Verdict.of(policy, country, [none, none, none])
   if verdict is :priced(_) { return }
 
-  section = Section { policy, country }.write(verdict)
+  section = Section { policy, step: 1, country }.write(verdict)
   named = policy.plans
     .flat_map(plan => plan.savings.map(saving => Advertised { plan: plan.name, saving }))
     .filter(one => one.is_named_in(section.lines()[1]))

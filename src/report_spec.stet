@@ -3,12 +3,18 @@ part of report
 
 // Whether the text is a section for each country in turn, with its own verdict, and then the
 // totals.
-pub spec fn shows(text: [u8], policy: Policy, countries: [Country], verdicts: [Verdict]) -> Bool {
+pub spec fn shows(
+  text: [u8],
+  policy: Policy,
+  step: ClaimStep,
+  countries: [Country],
+  verdicts: [Verdict],
+) -> Bool {
   opaque
 
   any sections: List<Text> {
     text == sections.join("") + summary_words(verdicts)
-      and are_sections(sections, policy, countries, verdicts)
+      and are_sections(sections, policy, step, countries, verdicts)
   }
 }
 
@@ -28,11 +34,13 @@ spec fn has_new_price(verdict: Verdict) -> Bool {
 spec fn are_sections(
   sections: [Text],
   policy: Policy,
+  step: ClaimStep,
   countries: [Country],
   verdicts: [Verdict],
 ) -> Bool {
   sections.size == countries.size and every at, country in countries {
-    verdicts.get(at) is some(verdict) and Section { policy, country }.shows(sections[at], verdict)
+    verdicts.get(at) is some(verdict)
+      and Section { policy, step, country }.shows(sections[at], verdict)
   }
 }
 
@@ -80,7 +88,7 @@ spec fn Section.is_row_of(self, row: [Text], plan: Plan, rung: Rung) -> Bool {
 
 spec fn Section.claim_words(self, rungs: [Rung]) -> [[u8]] {
   range_list(0, rungs.size).flat_map(at => rungs[at].claims.map(shown => {
-    "Claim for ".bytes + @plan_name(at) + ": " + shown.words(@policy)
+    "Claim for ".bytes + @plan_name(at) + ": " + shown.words(@policy, @step)
   }))
 }
 

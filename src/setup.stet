@@ -9,7 +9,7 @@ import ./money { Currency, Price }
 import ./policy { PercentAbove, PercentBelow, Policy, Tolerance }
 import ./proceeds { Fee, Rate, Tax, Terms }
 import ./regions { Level, Region, is_raised_enough, raise_for_floors }
-import ./savings { Saving, Times, WholePercent }
+import ./savings { ClaimStep, Saving, Times, WholePercent }
 
 // A price list is matched to the setup by these names, and its cells are trimmed.
 type Name = Text where is_name(it), "must be one line of text, with no space at either end"
@@ -24,6 +24,7 @@ data SetupFile is Json {
   tolerance: ToleranceEntry,
   plans: List<PlanEntry>,
   regions: List<RegionEntry> = [],
+  claim_step_percent: ClaimStep = 1,
   endings: Map<Text, List<Text>>,
   countries: List<CountryEntry>,
 }
@@ -73,6 +74,8 @@ pub fn read(text: Str) -> Setup {
 
   Setup { policy, file }
 }
+
+pub fn Setup.claim_step(self) -> ClaimStep { @file.claim_step_percent }
 
 pub fn Setup.currency_codes(self) -> List<Str> {
   @file.countries.map(country => country.currency[..])

@@ -1,4 +1,4 @@
-import ./fixtures { setup_text }
+import ./fixtures { setup_text, with_step }
 import ./rates
 
 fn countries_in(text: Str) -> List<Country> {
@@ -136,4 +136,15 @@ test "a price can't be fixed for an unknown plan, or twice" {
   expect refusal(`"yearly":`, `"weekly":`, markets_text)
     == "the fixed price of weekly in United States: the setup has no such plan"
   expect refusal(`"yearly":`, `"yearly": "9.99", "yearly":`, markets_text).starts_with("line 12: ")
+}
+
+test "the claims' step is from 1 to 25, and 1 if it's left out" {
+  step = each(1..=25)
+  expect read(with_step(setup_text, "{step}")).claim_step() == step
+    and read(setup_text).claim_step() == 1
+}
+
+test "any other step is refused, with the field's name" {
+  step = each("0", "26", "-5", "2.5", "0.5", "1e400", "99999999999999999999", `"5"`)
+  expect refusal(setup_text, with_step(setup_text, step)).contains("claim_step_percent")
 }
