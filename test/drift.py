@@ -48,6 +48,13 @@ def real_saving(prices, plan, saving):
     return 100 * (1 - Fraction(prices[plan["name"]]) / full)
 
 
+def figure(setup, saving):
+    """Returns the nearest multiple of any step that's true and isn't 0, or else the whole percent."""
+    whole, step = floor(saving), setup.get("claim_step_percent")
+    multiples = [m for m in range(step, 100, step) if m <= saving] if step else []
+    return min(multiples, key=lambda multiple: abs(multiple - whole), default=whole)
+
+
 def region_of(setup, country):
     return next((r for r in setup.get("regions", []) if r["name"] == country.get("region")), {})
 
@@ -106,7 +113,7 @@ def audit(setup, rows, country, rate, previous):
         row = by_plan[plan["name"]]
         assert len(row["price"].partition(".")[2]) == decimals(country), row
         assert row["claims"] == "; ".join(
-            f"Save {floor(real_saving(prices, plan, s))}% compared with {s['times']} × {s['versus']}"
+            f"Save {figure(setup, real_saving(prices, plan, s))}% compared with {s['times']} × {s['versus']}"
             for s in plan.get("savings", [])
         ), row
     return prices
@@ -129,18 +136,21 @@ def audit_report(setup, section, rows, country, rate, previous):
     assert [line for line in lines if not line.startswith("Why ")] == prices + claims, section
 
 
-def drift(name, fewest_changes):
-    setup = json.loads((EXAMPLE / name).read_bytes(), parse_float=Fraction)
+def drift(path, fewest_changes):
+    """Returns the lines of the year's reports, apart from their claims."""
+    setup = json.loads(path.read_bytes(), parse_float=Fraction)
     Path("prices.csv").unlink(missing_ok=True)
     rng = random.Random(1)
     rates = {row["currency"]: row["rate"] for row in read_rows(EXAMPLE / "rates.csv")}
-    on_sale, total_changes = {}, 0
+    on_sale, total_changes, lines = {}, 0, []
     for week in range(WEEKS):
         Path("rates.csv").write_text("currency,rate\n" + "".join(f"{c},{r}\n" for c, r in rates.items()))
-        command = [os.environ["PROGRAM"], EXAMPLE / name, "rates.csv", "--out", "prices.csv"]
+        command = [os.environ["PROGRAM"], path, "rates.csv", "--out", "prices.csv"]
         if week > 0:
             command += ["--current", "prices.csv"]
-        *sections, _summary = subprocess.check_output(command, encoding="utf-8").split("\n\n")
+        report = subprocess.check_output(command, encoding="utf-8")
+        *sections, _summary = report.split("\n\n")
+        lines += [line for line in report.splitlines() if not line.startswith("  Claim for ")]
 
         rows = read_rows("prices.csv")
         for country, section in zip(setup["countries"], sections, strict=True):
@@ -160,7 +170,14 @@ def drift(name, fewest_changes):
 
     # Some prices have to move, or the audit saw little. On average each moves under twice a year.
     assert fewest_changes <= total_changes < 2 * len(rows), total_changes
+    return lines
 
 
-drift("setup.json", fewest_changes=30)
-drift("markets.json", fewest_changes=5)
+def drift_with_and_without_step(name, step, fewest_changes):
+    plain, stepped = EXAMPLE / name, Path("stepped.json")
+    stepped.write_text(json.dumps({**json.loads(plain.read_bytes()), "claim_step_percent": step}))
+    assert drift(plain, fewest_changes) == drift(stepped, fewest_changes), name
+
+
+drift_with_and_without_step("setup.json", step=5, fewest_changes=30)
+drift_with_and_without_step("markets.json", step=20, fewest_changes=5)

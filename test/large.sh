@@ -24,3 +24,8 @@ sed 's/"countries"/"regions": [{"name": "rich", "level_percent": 200}], &/
 "$PROGRAM" markets.json rates.csv --out markets.csv > report
 test "$(grep -c ',monthly,VND,100000000000000,$' markets.csv)" = 250
 test "$(grep -c ',yearly,VND,900000000000000,Save 25% ' markets.csv)" = 250
+
+# A step rounds their claims down, though 30% is nearer, and moves no price.
+sed 's/"countries"/"claim_step_percent": 15, &/' markets.json > round.json
+"$PROGRAM" round.json rates.csv --out round.csv > report
+sed 's/Save 25%/Save 15%/' markets.csv | cmp - round.csv
