@@ -37,9 +37,7 @@
 - A mistake in a region is refused even if no country uses it. A region may share a country's name.
 - A sale's tax and fee are each rounded half up to the currency's smallest unit. What's kept is
   rounded down to four decimals of the home currency. The tolerance includes its edges.
-- A claim is the country's own saving, rounded down to a multiple of `claim_step_percent`, which is a
-  whole number from 1 to 25. With no step, or a saving that's under it, it's rounded down to a whole
-  percent.
+- A step is written as plain digits, so `5.0`, `"5"` and `null` are refused.
 - An advertised saving is a whole percent from 1 to 99. Other percentages and targets have up to four
   decimals.
 - A reason for a change is a constraint that the old price would break beside the other plans' new

@@ -52,9 +52,15 @@ With `--current`, any other list is taken to be your draft, and is replaced.
 | `savings` | `{"percent": 30, "times": 12, "versus": "monthly"}` means at least 30% less than 12 × monthly. `versus` is a plan that's listed earlier. |
 | `floor` | The least that you'll keep of a sale anywhere, in your home currency. It's above zero, no more than `keep`, and has up to four decimals. |
 | `regions` | Optional. Each has a `name`, a `level_percent` that's a whole number from 1 to 200, and may have its own `tolerance`. |
+| `claim_step_percent` | Optional, and a whole number from 1 to 25. Claims show multiples of it, in place of whole percents. |
 | `endings` | The permitted endings for each currency, such as `".99"` or `"9.99"`. One with no point is a whole amount's, so `"99"` permits 499 yen or 499.00 rupees. |
 | `countries` | Each has a `name`, a `currency` and a `tax_percent`. Add `"tax_in_price": false` where the tax is added at checkout. It may name its `region`, and have `fixed` prices. |
 | `fixed` | `{"monthly": "199"}` sets that plan's price in the country. It's text, written as in the price list, with a permitted ending. |
+
+**A step** gives you fewer banners to make. At 5, the first example's thirteen percentages become four.
+Each claim shows the nearest multiple that isn't more than the real saving, so 32% and 34% both read
+`Save 30%`. A saving that's under the step keeps its whole percent, so 4% stays 4%. The step changes no
+price, and no percentage in `Why … changed` or after NO PRICES.
 
 **The rates** are CSV, with the columns `currency` and `rate`. A rate is how much of that currency one
 unit of your home currency buys, with up to ten decimals.
@@ -86,6 +92,15 @@ unit of your home currency buys, with up to ten decimals.
   tolerance allows. Savings and floors still bind it: at 3.99, yearly couldn't save 30%, and the country
   would have no prices. Nor would India, if the rupee fell so far that 499 kept less than 3 dollars.
 
+Where savings leave a country without prices, the report lists its fixed prices, and then each other
+plan's floor that's above the tolerance's minimum, since a wider tolerance won't lower that price:
+
+    United States (USD)
+      NO PRICES: within the tolerance, yearly can't save 30%
+      At best, yearly at 40.49 saves 24% against 12 × monthly at 4.49
+      monthly is fixed at 4.49
+      yearly has a floor of 34.0000 USD
+
 ## How prices are chosen
 What you keep is the price, less the tax in it, less the store's fee, divided by the rate. Python's
 decimal module calculates it, in src/proceeds.py.
@@ -108,6 +123,10 @@ prices that stay, and that can leave it near the edge.
 - A row that's lost from the current list can't be told from a new plan, and gets a price marked "new".
 - Savings compare listed prices, without tax added at checkout. So 45.00 against 12 × 5.00 claims 25%,
   though it's 24.97% once 8.25% is added to each and rounded.
+- A round figure can be under the saving that you advertise, if that isn't a multiple of the step. If
+  you advertise 32% with a step of 5, a real saving of 34% reads `Save 30%`.
+- A fixed price on a plan with no floor has no lower bound, so `"0.99"` typed for `"9.99"` is listed if
+  the savings allow it.
 - A region's level rises for a plan's floor even in a country where that plan's price is fixed.
 - Only savings put plans in order, so a family plan can cost less than a monthly one.
 - A currency code that isn't known gets two decimals, so YEN in place of JPY can give a price of 749.99.
@@ -116,15 +135,16 @@ prices that stay, and that can leave it near the edge.
 - The `claims` column is written afresh at each save, so keep your own notes out of it.
 
 ## What's proved, checked and tested
-**Proved** of each country's prices, for every input:
+**Proved** of each country's prices, for every input and whatever the step:
 - Every price has a permitted ending, and keeps at least its plan's floor, whether it's new, unchanged
   or fixed.
 - A fixed price is listed exactly, or its country has no prices. What you keep of every other price is
   within its own country's tolerance of its own country's target.
 - A region's level rises just as far as the floors need, and never past 100. Its targets are that
   percentage of each `keep`, rounded up.
-- A plan shows each of its own savings and no other. The percentage is the real saving between the
-  listed prices, rounded down, and is at least the one that you advertise.
+- A plan shows each of its own savings and no other. The real saving between the listed prices is at
+  least the one that you advertise. The claim is that saving, rounded down to a multiple of your step,
+  or to a whole percent if there's no step or it's under the step. So it's never too large, and never 0%.
 - Current prices that meet your constraints are all kept. One only changes if no set of prices that
   meets them has it, together with the earlier plans' prices that stay.
 - Given the prices that stay, the new ones have the smallest worst miss, and are then the nearest for
@@ -161,12 +181,15 @@ any price.
 - Parsing the command line, the JSON and the CSV. The proofs start from the parsed fields and rows.
 - Taking the rates, taxes, fees and the setup's own tolerance from your files, what an ending's text
   permits, and how many decimals each currency has.
-- In the report, lining up each plan's cells in columns, and the explanation after NO PRICES. The
-  savings that an explanation blames are checked by trying every combination.
+- In the report, lining up each plan's cells in columns, and the explanation after NO PRICES, with its
+  lines for fixed prices and floors. The savings that it blames are checked by trying every combination.
+- That runs with and without a step differ only in their claims. The code that decides a country's
+  prices and reasons isn't given the step.
 - That an empty file, a draft and a list with only empty extra columns aren't refused.
-- That a good setup isn't refused, and that a floor that's more than its `keep` is.
+- That a good setup isn't refused, and that a step that's out of range, or a floor that's more than its
+  `keep`, is.
 - Error messages and exit codes, and that a crash leaves the old list or the new one.
 
 The search is also compared with trying every combination, for up to six plans, or four with regions,
 floors and fixed prices. test/drift.py audits the built program's reports and lists for both examples,
-through a year of drifting rates.
+with and without a step, through a year of drifting rates.
