@@ -179,8 +179,8 @@ any price.
 
 **Only tested,** which is where those proofs stop:
 - Parsing the command line, the JSON and the CSV. The proofs start from the parsed fields and rows.
-- Taking the rates, taxes, fees and the setup's own tolerance from your files, what an ending's text
-  permits, and how many decimals each currency has.
+- Taking the rates, taxes, fees, step and the setup's own tolerance from your files, what an ending's
+  text permits, and how many decimals each currency has.
 - In the report, lining up each plan's cells in columns, and the explanation after NO PRICES, with its
   lines for fixed prices and floors. The savings that it blames are checked by trying every combination.
 - That runs with and without a step differ only in their claims. The code that decides a country's
