@@ -135,7 +135,7 @@ prices that stay, and that can leave it near the edge.
 - The `claims` column is written afresh at each save, so keep your own notes out of it.
 
 ## What's proved, checked and tested
-**Proved** of each country's prices, for every input and whatever the step:
+**Proved** of each country's prices, for every input:
 - Every price has a permitted ending, and keeps at least its plan's floor, whether it's new, unchanged
   or fixed.
 - A fixed price is listed exactly, or its country has no prices. What you keep of every other price is
@@ -143,12 +143,13 @@ prices that stay, and that can leave it near the edge.
 - A region's level rises just as far as the floors need, and never past 100. Its targets are that
   percentage of each `keep`, rounded up.
 - A plan shows each of its own savings and no other. The real saving between the listed prices is at
-  least the one that you advertise. The claim is that saving, rounded down to a multiple of your step,
-  or to a whole percent if there's no step or it's under the step. So it's never too large, and never 0%.
-- Current prices that meet your constraints are all kept. One only changes if no set of prices that
-  meets them has it, together with the earlier plans' prices that stay.
+  least the one that you advertise.
+- A claim is never more than the real saving, and never 0%. It's the real saving rounded down to a
+  multiple of your step, or to a whole percent if you have no step or the saving is under it.
+- Current prices that meet your constraints are all kept. A price only changes if your constraints
+  can't be met while keeping both it and the earlier plans' unchanged prices.
 - Given the prices that stay, the new ones have the smallest worst miss, and are then the nearest for
-  each plan in turn, as in steps 2 and 3 above. That's for any number of plans and any tolerance.
+  each plan in turn, as "How prices are chosen" says.
 - Every change has a reason. Each reason, with its figures, is true of the old price beside the other
   plans' new ones. Where a fixed price replaces it, that's the only reason.
 - A country is left without prices only if no set of prices meets your constraints. So long as Python
@@ -159,19 +160,24 @@ prices that stay, and that can leave it near the edge.
 - Each plan has the floor that you gave it. Each country has the region that it names, with that
   region's level and tolerance, and just the fixed prices that you gave it.
 - The current prices are just those in the rows of your file, each for its own country and plan.
-- The report has a section for each country, with the prices, amounts kept, claims and reasons that
-  were decided for it, each under its own plan, or else with NO PRICES. Its heading gives any region
-  and level, and just the fixed prices are marked as fixed.
-- Its last line counts each country once, and as unchanged only if all of its prices are.
+- The report has a section for each country, headed with any region and level. It has the claims and
+  reasons that were decided for each plan, or else NO PRICES.
+- Each section's table is made from the right prices and amounts kept, with just the fixed prices marked
+  as fixed. Turning those into the table's lines is only tested.
+- The report's last line counts each country once, and as unchanged only if all of its prices are.
 - A saved list has one row for each plan in each country, and no others, with the same prices and
-  claims as the report.
+  claims as the report. That's as this program reads it back: in the file, a name that looks like a
+  spreadsheet's formula gets an apostrophe, so `+Pro` is saved as `'+Pro`.
 - A price is written with exactly its currency's number of decimals, and that text reads back as the
   same price.
 - The list is the only file that's saved. It goes where `--out` says, after the report is printed, and
   only if every country has prices.
-- Without `--current`, it isn't saved over a file that was found to have anything in it. Nor is it
-  saved over the current list if that was found to have text outside the five columns. The file is
-  looked at just before the report is printed, so a change that's made after that isn't seen.
+- Without `--current`, the list isn't saved over a file that has anything in it.
+- The list isn't saved over the file that `--current` names, if that has text outside the five columns.
+  If you give `--current` a copy or a pipe, the original isn't protected.
+
+Those last two rules go by one look at the file before it's saved. So don't edit it during a run, or
+your edit may be overwritten without warning.
 
 **Checked on every run:** nothing can be proved about Python, so each of its answers has to equal the
 same calculation in whole numbers. If one didn't, the program would stop before it printed or saved
@@ -179,13 +185,14 @@ any price.
 
 **Only tested,** which is where those proofs stop:
 - Parsing the command line, the JSON and the CSV. The proofs start from the parsed fields and rows.
-- Taking the rates, taxes, fees, step and the setup's own tolerance from your files, what an ending's
-  text permits, and how many decimals each currency has.
-- In the report, lining up each plan's cells in columns, and the explanation after NO PRICES, with its
-  lines for fixed prices and floors. The savings that it blames are checked by trying every combination.
+- Taking the home currency, rates, taxes, fees, step and the setup's own tolerance from your files.
+- Which prices an ending's text permits, and how many decimals each currency has.
+- The explanation after NO PRICES, with its lines for fixed prices and floors. The savings that it
+  blames are checked by trying every combination.
 - That runs with and without a step differ only in their claims. The code that decides a country's
   prices and reasons isn't given the step.
-- That an empty file, a draft and a list with only empty extra columns aren't refused.
+- That `--out` can't name the setup or the rates.
+- That `--out` may name an empty file, a draft, or a list whose extra columns have no heading or text.
 - That a good setup isn't refused, and that a step that's out of range, or a floor that's more than its
   `keep`, is.
 - Error messages and exit codes, and that a crash leaves the old list or the new one.
