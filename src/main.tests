@@ -395,6 +395,39 @@ test "an empty column and the columns' order don't keep the list from being save
   })
 }
 
+const list_with_ids = """
+  country,plan,currency,price,product_id
+  Japan,monthly,JPY,800,app.monthly
+  Japan,yearly,JPY,6600,app.yearly
+  Japan,family,JPY,1480,app.family
+
+  """
+
+fn is_refused_as_repeat(ran: CommandResult, option: Str) -> Bool {
+  ran is CommandResult { exit_code: 2, stdout: "", .. }
+    and ran.stderr.starts_with("ladders: {option} was given twice")
+}
+
+test "a second --current is refused, however it's written" with scenarios {
+  (first, second) = (each("--current ", "--current="), each("--current ", "--current="))
+  other = each("rest", "list")
+  in_japan(list_with_ids, () => {
+    write_file("rest", "country,plan,currency,price\n")
+    ran = run_command("setup rates {first}list {second}{other} --out list")
+    expect read_file("list") == list_with_ids
+    expect is_refused_as_repeat(ran, "--current")
+  })
+}
+
+test "a second --out is refused, however it's written" with scenarios {
+  (first, second) = (each("--out ", "--out="), each("--out ", "--out="))
+  other = each("b", "a")
+  in_japan(japan_list, () => {
+    expect is_refused_as_repeat(run_command("setup rates {first}a {second}{other}"), "--out")
+    expect read_file("a") is none and read_file("b") is none
+  })
+}
+
 test "a country isn't counted as unchanged if one of its prices changed" with scenarios {
   in_japan(japan_list, () => {
     write_file("rates", "currency,rate\nJPY,160\n")
