@@ -210,7 +210,7 @@ fn run(options: Options) {
 }
 
 fn main() -> u8 {
-  options = cli.read<Options>("ladders") catch e { return cli.report(e) }
+  options = cli.read<Options>("ladders", reject_repeats: true) catch e { return cli.report(e) }
   run(options) catch e {
     return io.report(e.exit_code, "ladders: {system.unquoted_line(e.message)}")
   }
