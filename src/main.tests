@@ -403,6 +403,27 @@ const list_with_ids = """
 
   """
 
+fn not_a_list(name: Str) -> CommandResult {
+  refused("--out would overwrite {name}, which isn't a price list: save under another name")
+}
+
+test "with --current, her notes aren't taken for a draft" with scenarios {
+  in_japan(japan_list, () => {
+    write_file("notes", "Raise prices in spring\n")
+    expect run_command("setup rates --current list --out notes") == not_a_list("notes")
+    expect read_file("notes") == "Raise prices in spring\n"
+  })
+}
+
+test "her list keeps its own column when --current names a copy" with scenarios {
+  in_japan(list_with_ids, () => {
+    write_file("backup", list_with_ids)
+    expect run_command("setup rates --current backup --out list")
+      == would_drop(`"product_id"`, "list")
+    expect read_file("list") == list_with_ids
+  })
+}
+
 fn is_refused_as_repeat(ran: CommandResult, option: Str) -> Bool {
   ran is CommandResult { exit_code: 2, stdout: "", .. }
     and ran.stderr.starts_with("ladders: {option} was given twice")

@@ -18,3 +18,20 @@ test "$(cat list)" = mine
 "$PROGRAM" "$example/setup.json" "$example/rates.csv" --out fresh > report
 "$PROGRAM" "$example/setup.json" "$example/rates.csv" --out /dev/stdout > both
 cat report fresh | cmp - both
+
+# Her list keeps its own column when it comes through a pipe.
+sed '1s/$/,product_id/; 2,$s/$/,app/' fresh > with_ids
+cp with_ids list
+status=0
+cat list | "$PROGRAM" "$example/setup.json" "$example/rates.csv" --current /dev/stdin --out list \
+  > refused 2> errors || status=$?
+test "$status" = 2
+grep -q product_id errors
+test ! -s refused
+cmp with_ids list
+
+# A pipe is written to, and isn't read as a draft would be.
+"$PROGRAM" "$example/setup.json" "$example/rates.csv" --current fresh > report
+timeout 60 "$PROGRAM" "$example/setup.json" "$example/rates.csv" --current fresh --out /dev/stdout \
+  | cat > both
+cat report fresh | cmp - both
