@@ -191,11 +191,12 @@ fn run(options: Options) {
     last io.stat(path) returned found and if has_contents(found) { options.current is not none }
   }
 
-  // It never saves over the current list if she has written in columns of her own.
+  // With one, such a file has to be a price list, with nothing in columns of her own.
   claim before io.save(path, _, _) {
-    if last io.stat(path) returned found and has_contents(found) and options.current is some(file) {
-      io.is_same_file(path, file.path()) returned false
-        or (last io.read_text(path, _) returned text and price_list.has_no_own_text(text))
+    if last io.stat(path) returned found and has_contents(found) {
+      last io.read_text(path, _) returned text
+        and price_list.has_four_headings(text)
+        and price_list.has_no_own_text(text)
     }
   }
 

@@ -123,6 +123,15 @@ pub fn Current.prices_in(self, country: Country, plans: [Plan]) -> List<Price?> 
   plans.map(plan => @prices.get((country.name, plan.name)))
 }
 
+// Whether the text is CSV with the headings that make it a price list, in any order.
+pub spec fn has_four_headings(text: Str) -> Bool {
+  csv.rows(text, ',') returns rows
+    and rows.first() is some(headings)
+    and every name in ["country", "plan", "currency", "price"] {
+      any heading in headings { heading.trim() == name }
+    }
+}
+
 // Whether the text is CSV with nothing but spaces outside the price list's five columns.
 pub spec fn has_no_own_text(text: Str) -> Bool {
   csv.rows(text, ',') returns rows and every row in rows {
