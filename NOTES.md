@@ -20,7 +20,7 @@
 8. The report and the saved list give the same prices and claims, each under its own country and
    plan, and a saved list has every plan in every country.
 9. If I give no current list, a file with anything in it is never replaced.
-10. Saving over my current list never drops what I wrote in columns of my own.
+10. If I give one, such a file is only replaced if it's a price list with nothing in columns of my own.
 11. No price, whether new, unchanged or fixed, keeps less than its plan's floor.
 12. The claims' step never changes a price, a reason, or whether a country has prices.
 
@@ -56,5 +56,7 @@
 - `--out` replaces its file whole or not at all, and can't name the setup or the rates.
 - Spaces around a heading are ignored, but capitals aren't, so `Claims` is a column of my own. So is
   a second `claims`. Tabs, line breaks and no-break spaces in an empty column count as spaces.
-- A mistake in a file is reported before a refusal to save over a list. That refusal comes even if a
+- A heading of my own counts as text outside the five columns, even with nothing under it. A file with
+  only a line break isn't empty. A draft's rows may differ in length, though a current list's may not.
+- A mistake in a file is reported before a refusal to save over a file. That refusal comes even if a
   country has no prices.

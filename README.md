@@ -25,13 +25,12 @@ It prints each country's prices, the savings that it can display, and the reason
       Claim for family: Save 57% compared with 4 × monthly
       Why monthly changed: 800 keeps 3.8625 USD, under the minimum of 3.9100 USD
 
-Nothing is saved without `--out`, which may name the current list. So that your list isn't lost,
-two kinds of `--out` are refused, by whatever path or link:
-- Without `--current`, a file that has anything in it. Give it as `--current`, or delete it to start
-  afresh.
-- The current list, if it has text outside the price list's five columns. Save under another name.
-
-With `--current`, any other list is taken to be your draft, and is replaced.
+Nothing is saved without `--out`, which may name the current list. So that your files aren't lost,
+one that has anything in it is only replaced, by whatever path or link, if all of these hold:
+- You gave `--current`. To start afresh, delete the file.
+- It's a price list, which is CSV with the headings `country`, `plan`, `currency` and `price` in any
+  order. Its rows needn't match your setup, so an old draft will do.
+- It has no text outside the price list's five columns. If it has, save under another name.
 
 | Exit code | Meaning |
 |-|-|
@@ -173,8 +172,8 @@ prices that stay, and that can leave it near the edge.
 - The list is the only file that's saved. It goes where `--out` says, after the report is printed, and
   only if every country has prices.
 - Without `--current`, the list isn't saved over a file that has anything in it.
-- The list isn't saved over the file that `--current` names, if that has text outside the five columns.
-  If you give `--current` a copy or a pipe, the original isn't protected.
+- With `--current`, such a file is only saved over if it's a price list with no text outside the five
+  columns.
 
 Those last two rules go by one look at the file before it's saved. So don't edit it during a run, or
 your edit may be overwritten without warning.

@@ -114,12 +114,11 @@ fn refuse_to_overwrite_inputs(options: Options) {
   }
 }
 
-fn refuse_to_lose_list(options: Options) {
+fn refuse_to_lose_contents(options: Options) {
   out = options.out else return
-  is_draft = options.current is some(current) and not is_same_file(out, current)
   found = io.stat(out.path()) catch e { fail bad_input("{e.unquoted()}") }
   some(io.Stat { kind: :file, size, .. }) = found else return
-  if is_draft or size == 0 { return }
+  if size == 0 { return }
 
   if options.current is none {
     fail bad_input(
@@ -127,9 +126,13 @@ fn refuse_to_lose_list(options: Options) {
     )
   }
 
-  if load(out, text => price_list.first_own_column(text)) is some(column) {
-    fail bad_input("--out would drop column {column} from {out}: save under another name")
+  loss = load(out, text => price_list.loss_if_replaced(text)) else return
+  harm = match loss {
+    :whole_file => "overwrite {out}, which isn't a price list"
+    :column(name) => "drop column {name} from {out}"
   }
+
+  fail bad_input("--out would {harm}: save under another name")
 }
 
 fn publish(policy: Policy, step: ClaimStep, countries: [Country], verdicts: [Verdict], out: Path?) {
@@ -206,7 +209,7 @@ fn run(options: Options) {
 
   // This comes after the search, so that it sees a file that was saved in the meantime. It can't
   // come after the report, which may be going to the same place, as with --out /dev/stdout.
-  refuse_to_lose_list(options)
+  refuse_to_lose_contents(options)
   publish(inputs.policy, inputs.step, inputs.countries, verdicts, options.out?.path())
 }
 

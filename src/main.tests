@@ -331,7 +331,15 @@ test "saving doesn't drop a column of her own, and a draft is still replaced" wi
       == would_drop(`"product_id"`, "./list")
     expect read_file("list") == with_ids
 
-    write_file("draft", each(japan_list, with_ids))
+    write_file("draft", with_ids)
+    expect run_command("setup rates --current list --out draft")
+      == would_drop(`"product_id"`, "draft")
+    expect read_file("draft") == with_ids
+
+    write_file(
+      "draft",
+      each(japan_list, "plan,country,price,currency\nweekly,France,1.99,EUR\n", ""),
+    )
     expect run_command("setup rates --current list --out draft")
       == CommandResult { stdout: japan_report }
     expect read_file("list") == with_ids and read_file("draft") == japan_saved
@@ -412,6 +420,36 @@ test "with --current, her notes aren't taken for a draft" with scenarios {
     write_file("notes", "Raise prices in spring\n")
     expect run_command("setup rates --current list --out notes") == not_a_list("notes")
     expect read_file("notes") == "Raise prices in spring\n"
+  })
+}
+
+test "with --current, a file of any other kind is only saved over if it's empty" (
+  contents: List<u8>,
+  route: Route,
+) with scenarios {
+  in_japan("", () => {
+    write_file("current", japan_list)
+    write_file("list", contents)
+    out = route.make()
+    ran = run_command("setup rates --current current --out {out.display()}")
+    if contents.is_empty() {
+      expect ran == CommandResult { stdout: japan_report }
+        and read_through(out) == japan_saved.bytes
+    } else {
+      expect ran is CommandResult { exit_code: 2, stdout: "", .. }
+      expect ran.stderr.contains(out.display()) and read_through(out) == contents
+    }
+  })
+}
+
+test "a draft that can't be read isn't replaced" with scenarios {
+  (row, problem): (List<u8>, Str) =
+    each(([0xff], "it isn't UTF-8 text"), (['"'], "a quote isn't closed, on line 5"))
+  draft = concat([japan_list, row])
+  in_japan(japan_list, () => {
+    write_file("draft", draft)
+    expect run_command("setup rates --current list --out draft") == refused("draft: {problem}")
+    expect read_through("draft") == draft
   })
 }
 

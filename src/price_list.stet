@@ -145,8 +145,27 @@ spec fn is_one_of_the_five(headings: [Text], at: Int) -> Bool {
     and every earlier in 0..at { headings[earlier].trim() != heading.trim() }
 }
 
+pub type Loss = whole_file | column(Text)
+
+// Returns what she'd lose if a list were saved over this text. Its rows may be of any setup.
+pub fn loss_if_replaced(text: Str) -> Loss? {
+  claim if succeeds and result is none { has_four_headings(text) and has_no_own_text(text) }
+
+  if not starts_as_list(text) { return :whole_file }
+  :column(try first_own_column(text))
+}
+
+// Only the first row is parsed, since a mistyped name may be that of a huge file.
+fn starts_as_list(text: Str) -> Bool {
+  claim if csv.rows(text, ',') returns _ { result == has_four_headings(text) }
+
+  var table = csv.reader(text, ',')
+  has_row = table.next() catch _ { return false }
+  has_row and saved_headings[..4].all(name => table.row.any(heading => heading.trim() == name))
+}
+
 // Names the first column whose text a saved list would lack, by its heading or else its number.
-pub fn first_own_column(text: Str) -> Text? {
+fn first_own_column(text: Str) -> Text? {
   claim if succeeds { (result is none) == has_no_own_text(text) }
 
   rows = csv.rows(text, ',') catch e { fail Invalid { message: "{e}" } }
