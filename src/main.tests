@@ -1013,6 +1013,56 @@ test "a step changes nothing but the claims, and never raises one" with scenario
   })
 }
 
+test "a round figure that's under the advertised saving gives way to it" with scenarios {
+  setup = with_step(markets_setup, "5")
+    .replace("COUNTRIES", "\{{us}}, \{{japan}}")
+    .replace(`"percent": 30`, `"percent": 32`)
+    .replace(`50, "times": 4`, `51, "times": 4, "versus": "monthly"}, {"percent": 2, "times": 2`)
+  rows = """
+    United States,monthly,USD,4.99
+    United States,yearly,USD,37.99
+    United States,family,USD,9.49
+    Japan,monthly,JPY,880
+    Japan,yearly,JPY,6980
+    Japan,family,JPY,1480
+    """
+  stdout = """
+    United States (USD)
+      monthly   4.99  keeps   4.2400 USD  unchanged
+      yearly   37.99  keeps  32.2900 USD  unchanged
+      family    9.49  keeps   8.0700 USD  unchanged
+      Claim for yearly: Save 35% compared with 12 × monthly
+      Claim for family: Save 51% compared with 4 × monthly
+      Claim for family: Save 4% compared with 2 × monthly
+
+    Japan (JPY)
+      monthly   880  keeps   4.5333 USD  unchanged
+      yearly   6980  keeps  35.9533 USD  unchanged
+      family   1480  keeps   7.6200 USD  unchanged
+      Claim for yearly: Save 32% compared with 12 × monthly
+      Claim for family: Save 55% compared with 4 × monthly
+      Claim for family: Save 15% compared with 2 × monthly
+
+    Countries: 2 unchanged, 0 with new prices, 0 with no prices
+
+    """
+  saved = """
+    country,plan,currency,price,claims
+    United States,monthly,USD,4.99,
+    United States,yearly,USD,37.99,Save 35% compared with 12 × monthly
+    United States,family,USD,9.49,Save 51% compared with 4 × monthly; Save 4% compared with 2 × monthly
+    Japan,monthly,JPY,880,
+    Japan,yearly,JPY,6980,Save 32% compared with 12 × monthly
+    Japan,family,JPY,1480,Save 55% compared with 4 × monthly; Save 15% compared with 2 × monthly
+
+    """
+  with_tool(() => {
+    write_file("setup", setup)
+    write_file("list", "country,plan,currency,price\n{rows}\n")
+    expect run_command(update) == CommandResult { stdout } and read_file("list") == saved
+  })
+}
+
 test "a step that's out of range is refused" with scenarios {
   with_tool(() => {
     ran = run_markets([us], step: each(0, 26))
