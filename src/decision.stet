@@ -13,17 +13,20 @@ pub type Status = added | unchanged | changed(from: Quote, reasons: List<Breach>
 // A plan can be shown as saving up to `percent`, which is at least the advertised percentage.
 pub data Claim { percent: Int, advertised: Saving }
 
+// The percentage that buyers see.
+fn Claim.figure(self, step: ClaimStep) -> Int { round_figure(@percent, step) }
+
 // How a claim has to read, in the report and in the price list.
 pub spec fn Claim.words(self, policy: Policy, step: ClaimStep) -> [u8] {
   versus = policy.plans.get(@advertised.versus) else return []
-  figure = round_figure(@percent, step)
+  figure = @figure(step)
   "Save {figure}% compared with {@advertised.times} × {versus.name}".bytes
 }
 
 pub fn Claim.wording(self, policy: Policy, step: ClaimStep) -> Text {
   claim result == @words(policy, step)
 
-  figure = round_figure(@percent, step)
+  figure = @figure(step)
   "Save {figure}% compared with {@advertised.times} × {policy.plans[@advertised.versus].name}"
 }
 
@@ -33,7 +36,7 @@ pub data Rung { quote: Quote, claims: List<Claim>, status: Status }
 pub spec fn prices_of(rungs: [Rung]) -> [Price] { rungs.map(rung => rung.quote.price) }
 
 // Whether a plan shows each of its own savings and no other, as the largest whole percentage that's
-// true, and as no less than she advertises.
+// true. At any step, what buyers see is true too, and no less than she advertises.
 spec fn shows_savings(plan: Plan, prices: [Price], price: Price, claims: [Claim]) -> Bool {
   claims.size == plan.savings.size and every index, saving in plan.savings {
     Claim { percent, advertised } = claims[index]
@@ -42,6 +45,10 @@ spec fn shows_savings(plan: Plan, prices: [Price], price: Price, claims: [Claim]
       and percent >= saving.percent
       and really_saves(percent, price, full)
       and not really_saves(percent + 1, price, full)
+      and every step: ClaimStep {
+        figure = claims[index].figure(step)
+        figure >= saving.percent and really_saves(figure, price, full)
+      }
   }
 }
 
@@ -108,9 +115,7 @@ pub fn decide(policy: Policy, country: Country, current: [Price?]) -> List<Rung>
     every rung in result {
       every shown in rung.claims {
         full = shown.advertised.times * result[shown.advertised.versus].quote.price
-        every step: ClaimStep {
-          really_saves(round_figure(shown.percent, step), rung.quote.price, full)
-        }
+        every step: ClaimStep { really_saves(shown.figure(step), rung.quote.price, full) }
       }
     }
   }
