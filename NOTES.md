@@ -1,17 +1,10 @@
 # Notes
 
-## Open questions
-- **Is it right that a round figure is never rounded up?** The ticket asks for the nearest multiple of
-  the step, which at a step of 5 would show a saving of 33% as 35%. That breaks rule 3, so it shows 30%,
-  and 3% stays 3%.
-- **May a round figure be under the saving that I advertise?** Taken to be yes, since rule 4 is about
-  the real saving. If I advertise 32% with a step of 5, a saving of 34% shows 30%.
-
 ## Rules that must always hold
 1. Every price has one of the endings that I permit.
 2. Every price is written with its currency's own number of decimals.
 3. A saving that I'm told I can display is never larger than the real one.
-4. No country's saving is smaller than the one that I advertise.
+4. No country's saving, real or displayed, is smaller than the one that I advertise.
 5. A fixed price is listed exactly, or its country has no prices. What I keep of every other price is
    within its own country's tolerance of its own country's target.
 6. A country's current prices stay unchanged while they meet all of my constraints, including regions,

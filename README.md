@@ -58,8 +58,9 @@ one that has anything in it is only replaced, by whatever path or link, if all o
 
 **A step** gives you fewer banners to make. At 5, the first example's thirteen percentages become four.
 Each claim shows the nearest multiple that isn't more than the real saving, so 32% and 34% both read
-`Save 30%`. A saving that's under the step keeps its whole percent, so 4% stays 4%. The step changes no
-price, and no percentage in `Why … changed` or after NO PRICES.
+`Save 30%`. If that multiple is under the saving that you advertise, your own figure takes its place, so
+with 32% advertised they both read `Save 32%`. A saving that's under the step keeps its whole percent, so
+4% stays 4%. The step changes no price, and no percentage in `Why … changed` or after NO PRICES.
 
 **The rates** are CSV, with the columns `currency` and `rate`. A rate is how much of that currency one
 unit of your home currency buys, with up to ten decimals.
@@ -122,8 +123,6 @@ prices that stay, and that can leave it near the edge.
 - A row that's lost from the current list can't be told from a new plan, and gets a price marked "new".
 - Savings compare listed prices, without tax added at checkout. So 45.00 against 12 × 5.00 claims 25%,
   though it's 24.97% once 8.25% is added to each and rounded.
-- A round figure can be under the saving that you advertise, if that isn't a multiple of the step. If
-  you advertise 32% with a step of 5, a real saving of 34% reads `Save 30%`.
 - A fixed price on a plan with no floor has no lower bound, so `"0.99"` typed for `"9.99"` is listed if
   the savings allow it.
 - A region's level rises for a plan's floor even in a country where that plan's price is fixed.
@@ -143,8 +142,9 @@ prices that stay, and that can leave it near the edge.
   percentage of each `keep`, rounded up.
 - A plan shows each of its own savings and no other. The real saving between the listed prices is at
   least the one that you advertise.
-- A claim is never more than the real saving, and never 0%. It's the real saving rounded down to a
-  multiple of your step, or to a whole percent if you have no step or the saving is under it.
+- A claim is at least the saving that you advertise, and never more than the real one, whatever the step.
+- A claim is the real saving rounded down to a multiple of your step, or the advertised saving if that's
+  more. If you have no step or the saving is under it, it's rounded down to a whole percent.
 - Current prices that meet your constraints are all kept. A price only changes if your constraints
   can't be met while keeping both it and the earlier plans' unchanged prices.
 - Given the prices that stay, the new ones have the smallest worst miss, and are then the nearest for

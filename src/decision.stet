@@ -14,7 +14,16 @@ pub type Status = added | unchanged | changed(from: Quote, reasons: List<Breach>
 pub data Claim { percent: Int, advertised: Saving }
 
 // The percentage that buyers see.
-fn Claim.figure(self, step: ClaimStep) -> Int { round_figure(@percent, step) }
+fn Claim.figure(self, step: ClaimStep) -> Int {
+  // It's a multiple or her own figure, and the next multiple would be too much.
+  claim if @percent >= step {
+    (result % step == 0 or result == @advertised.percent) and @percent < (result / step + 1) * step
+  }
+
+  claim if @advertised.percent <= @percent < step { result == @percent }
+
+  max(round_figure(@percent, step), @advertised.percent)
+}
 
 // How a claim has to read, in the report and in the price list.
 pub spec fn Claim.words(self, policy: Policy, step: ClaimStep) -> [u8] {

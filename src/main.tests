@@ -1001,7 +1001,15 @@ test "a reason's percentages aren't rounded" with scenarios {
 
 test "a step changes nothing but the claims, and never raises one" with scenarios {
   // The real savings are 33% and 54%, and the advertised ones are 30% and 50%.
-  (step, yearly, family) = each((1, 33, 54), (5, 30, 50), (7, 28, 49), (20, 20, 40), (25, 25, 50))
+  (step, yearly, family) = each(
+    (1, 33, 54),
+    (4, 32, 52),
+    (5, 30, 50),
+    (7, 30, 50),
+    (13, 30, 52),
+    (20, 30, 50),
+    (25, 30, 50),
+  )
   current = us_list.replace("39.99", "43.49")
   with_tool(() => {
     plain = run_markets([us], current).stdout + (read_file("new") else panic("it wasn't saved"))
@@ -1050,10 +1058,10 @@ test "a round figure that's under the advertised saving gives way to it" with sc
     country,plan,currency,price,claims
     United States,monthly,USD,4.99,
     United States,yearly,USD,37.99,Save 35% compared with 12 × monthly
-    United States,family,USD,9.49,Save 51% compared with 4 × monthly; Save 4% compared with 2 × monthly
+    "United States","family","USD","9.49","Save 51% compared with 4 × monthly; Save 4% compared with 2 × monthly"
     Japan,monthly,JPY,880,
     Japan,yearly,JPY,6980,Save 32% compared with 12 × monthly
-    Japan,family,JPY,1480,Save 55% compared with 4 × monthly; Save 15% compared with 2 × monthly
+    "Japan","family","JPY","1480","Save 55% compared with 4 × monthly; Save 15% compared with 2 × monthly"
 
     """
   with_tool(() => {

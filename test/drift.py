@@ -48,11 +48,15 @@ def real_saving(prices, plan, saving):
     return 100 * (1 - Fraction(prices[plan["name"]]) / full)
 
 
-def figure(setup, saving):
-    """Returns the nearest multiple of any step that's true and isn't 0, or else the whole percent."""
+def figure(setup, saving, advertised):
+    """Returns the nearest multiple of any step that's true and isn't 0, or else the whole percent.
+
+    The advertised percent takes the place of a multiple that's under it.
+    """
     whole, step = floor(saving), setup.get("claim_step_percent")
     multiples = [m for m in range(step, 100, step) if m <= saving] if step else []
-    return min(multiples, key=lambda multiple: abs(multiple - whole), default=whole)
+    nearest = min(multiples, key=lambda multiple: abs(multiple - whole), default=whole)
+    return advertised if nearest < advertised else nearest
 
 
 def region_of(setup, country):
@@ -113,7 +117,8 @@ def audit(setup, rows, country, rate, previous):
         row = by_plan[plan["name"]]
         assert len(row["price"].partition(".")[2]) == decimals(country), row
         assert row["claims"] == "; ".join(
-            f"Save {figure(setup, real_saving(prices, plan, s))}% compared with {s['times']} × {s['versus']}"
+            f"Save {figure(setup, real_saving(prices, plan, s), s['percent'])}%"
+            f" compared with {s['times']} × {s['versus']}"
             for s in plan.get("savings", [])
         ), row
     return prices

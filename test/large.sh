@@ -25,7 +25,12 @@ sed 's/"countries"/"regions": [{"name": "rich", "level_percent": 200}], &/
 test "$(grep -c ',monthly,VND,100000000000000,$' markets.csv)" = 250
 test "$(grep -c ',yearly,VND,900000000000000,Save 25% ' markets.csv)" = 250
 
-# A step rounds their claims down, though 30% is nearer, and moves no price.
+# A step moves no price, and takes no claim under the advertised 25%.
 sed 's/"countries"/"claim_step_percent": 15, &/' markets.json > round.json
 "$PROGRAM" round.json rates.csv --out round.csv > report
-sed 's/Save 25%/Save 15%/' markets.csv | cmp - round.csv
+cmp markets.csv round.csv
+
+# If less is advertised, it rounds the claims down, though 30% is nearer.
+sed 's/"countries"/"claim_step_percent": 15, &/; s/"percent": 25/"percent": 10/' setup.json > modest.json
+"$PROGRAM" modest.json rates.csv --out modest.csv > report
+sed 's/Save 25%/Save 15%/' prices.csv | cmp - modest.csv
