@@ -569,6 +569,35 @@ test "the worst miss is the smallest with four plans" with scenarios {
   })
 }
 
+test "endings that no country uses needn't be a list of text" with scenarios {
+  unused = `"RUB": [90], "EUR": null, "GBP": ".99", "CHF": {"a": 1}, "USD": 99`
+  stdout = """
+    Japan (JPY)
+      monthly   800  keeps   4.1200 USD  new
+      yearly   6600  keeps  34.0000 USD  new
+      family   1480  keeps   7.6200 USD  new
+      Claim for yearly: Save 31% compared with 12 × monthly
+      Claim for family: Save 53% compared with 4 × monthly
+
+    Countries: 0 unchanged, 1 with new prices, 0 with no prices
+
+    """
+  with_tool(() => {
+    write_file("setup", japan_setup.replace(`"80"]`, `"80"], ` + unused))
+    expect run_command("setup rates --out new") == CommandResult { stdout }
+  })
+}
+
+test "endings that a country uses have to be a list of text" with scenarios {
+  endings = each(`["00", 80]`, `"00"`, `["00", null]`, `{"a": 1}`, "80")
+  with_tool(() => {
+    write_file("setup", japan_setup.replace(`["00", "80"]`, endings))
+    expect run_command("setup rates --out new")
+      == refused("setup: the endings for JPY must be a list, with each one in quotes")
+    expect read_file("new") is none
+  })
+}
+
 const markets_setup = `
   {
     "home_currency": "USD",
