@@ -86,6 +86,16 @@ test "rates and endings that no country uses have no effect, whatever they say" 
   })
 }
 
+test "endings that no country uses can be any JSON value" (endings: json.Sample) with scenarios {
+  with_tool(() => {
+    write_file(
+      "setup",
+      setup_text.replace(`"USD":`, `"RUB": ` + endings.tree().json() + `, "USD":`),
+    )
+    expect run_command("setup rates") == CommandResult { stdout: first_report }
+  })
+}
+
 fn run_with_current(rows: Str) -> CommandResult {
   write_file("current", "country,plan,currency,price\n{rows}\n")
   run_command("setup rates --current current")
