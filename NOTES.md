@@ -44,7 +44,8 @@
   repeated, if it's in another currency, or if it has too many decimals. Delete its row to start afresh.
   A row with no country, plan, currency or price at all is passed over.
 - The home currency needs no rate, and any that it has must be 1. Rates and endings that no country
-  uses have no effect, whatever they say, so long as the files are well-formed CSV and JSON.
+  uses have no effect, whatever they say, so long as the files are well-formed CSV and JSON. But no
+  currency may be listed twice under `endings`.
 - A second `--current` or `--out` is refused, even if it names the same file.
 - `--out` replaces its file whole or not at all, and can't name the setup or the rates.
 - Spaces around a heading are ignored, but capitals aren't, so `Claims` is a column of my own. So is

@@ -599,7 +599,7 @@ test "endings that no country uses needn't be a list of text" with scenarios {
 }
 
 test "endings that a country uses have to be a list of text" with scenarios {
-  endings = each(`["00", 80]`, `"00"`, `["00", null]`, `{"a": 1}`, "80")
+  endings = each(`["00", 80]`, `"00"`, `["00", null]`, `{"a": 1}`, "80", "null")
   with_tool(() => {
     write_file("setup", japan_setup.replace(`["00", "80"]`, endings))
     expect run_command("setup rates --out new")

@@ -25,7 +25,9 @@ data SetupFile is Json {
   plans: List<PlanEntry>,
   regions: List<RegionEntry> = [],
   claim_step_percent: ClaimStep = 1,
-  endings: Map<Text, List<Text>>,
+
+  // A currency's endings are only decoded if a country uses it.
+  endings: Map<Text, json.RawJson>,
   countries: List<CountryEntry>,
 }
 
@@ -53,13 +55,13 @@ pub type Setup { pub readonly policy: Policy, file: SetupFile }
   claim are_read_from(@policy.plans, @file.plans)
 
 pub spec fn Setup.is_from(self, text: Str) -> Bool {
-  json.decode_strict<SetupFile>(text) returns file and identical(@file, file)
+  decode(text) returns file and identical(@file, file)
 }
 
 pub fn read(text: Str) -> Setup {
   claim if succeeds { result.is_from(text) }
 
-  file = json.decode_strict<SetupFile>(text) catch e { fail with_line(e, text) }
+  file = decode(text) catch e { fail with_line(e, text) }
   if file.plans.is_empty() { fail Invalid { message: "there are no plans" } }
   if file.countries.is_empty() { fail Invalid { message: "there are no countries" } }
   check_distinct(file.plans.map(plan => plan.name[..]))
@@ -73,6 +75,18 @@ pub fn read(text: Str) -> Setup {
   }
 
   Setup { policy, file }
+}
+
+// Once all else has passed, the strict decoder looks inside each RawJson, and its errors there have
+// no offset. They mustn't stop the run, since that value may be unused.
+fn decode(text: Str) -> SetupFile {
+  json.decode_strict<SetupFile>(text) catch json.Error {
+    cause: :duplicate_name | :too_deep,
+    offset: none,
+    ..,
+  } {
+    json.decode<SetupFile>(text)
+  }
 }
 
 pub fn Setup.claim_step(self) -> ClaimStep { @file.claim_step_percent }
@@ -94,7 +108,8 @@ spec fn Setup.has_country(self, entry: CountryEntry, country: Country) -> Bool {
   Country { name, currency, endings, region, fixed, .. } = country
   name == entry.name
     and currency.code == entry.currency
-    and @file.endings.get(entry.currency) is some(texts)
+    and @file.endings.get(entry.currency) is some(given)
+    and given.decode<List<Text>>() returns texts
     and endings.size == texts.size
     and every index, text in texts { Ending.read(text, currency) == endings[index] }
     and entry.has_region(region, @file.regions, @policy.plans)
@@ -237,11 +252,16 @@ fn read_plans(entries: [PlanEntry]) -> Plans {
   plans
 }
 
-fn read_endings(by_code: Map<Text, List<Text>>, currency: Currency) -> List<Ending> {
-  texts = by_code.get(currency.code) else []
-  if texts.is_empty() {
-    fail Invalid { message: "{currency.code} has no permitted endings" }
+fn read_endings(by_code: Map<Text, json.RawJson>, currency: Currency) -> List<Ending> {
+  no_endings = Invalid { message: "{currency.code} has no permitted endings" }
+  given = by_code.get(currency.code) else fail no_endings
+  texts = given.decode<List<Text>>() catch _ {
+    fail Invalid {
+      message: "the endings for {currency.code} must be a list, with each one in quotes",
+    }
   }
+
+  if texts.is_empty() { fail no_endings }
 
   texts.map(text => Ending.read(text, currency) else fail Invalid {
     message: "\"{text}\" can't end a price in {currency.code}, which has {currency.decimals} decimals",

@@ -52,6 +52,25 @@ test "a value that's out of range or misspelled is refused, with its line" {
     and refusal(from, to).count("line {line}") == 1
 }
 
+test "endings that the strict decoder refuses only matter if they're used" {
+  odd = each(`{"a": 1, "a": 2}`, "[".repeat(20_000) + "]".repeat(20_000))
+  expect refusal(`"USD":`, `"RUB": ` + odd + `, "USD":`) == "accepted"
+  expect refusal(`[".99"]`, odd) == "the endings for USD must be a list, with each one in quotes"
+}
+
+test "unused endings hide no other mistake" {
+  text = setup_text.replace(`"USD":`, `"RUB": {"a": 1, "a": 2}, "USD":`)
+  (from, to) = each(
+    (": 12", ": 12.0"),
+    ("tax_in_price", "tax_included"),
+    ("Japan", `Ja\ud800pan`),
+    (`"JPY":`, `"JPY": ["9"], "JPY":`),
+    (`"tax_percent": 10`, `"tax_percent": 10, "tax_percent": 8`),
+    (`"tax_percent": 10`, `"tax_percent": 10, "fixed": null`),
+  )
+  expect refusal(from, to, text) == refusal(from, to) and refusal(from, to) != "accepted"
+}
+
 test "a damaged setup doesn't cause a panic" (position: u16, damage: Char) {
   text = each(setup_text, markets_text)
   at = Int(position) % text.size
