@@ -472,6 +472,34 @@ test "her list keeps its own column when --current names a copy" with scenarios 
   })
 }
 
+test "columns of her own can share a heading, and are protected like any other" with scenarios {
+  list = """
+    country,plan,currency,price,claims,claims,note,note
+    Japan,monthly,JPY,800,,checked,a,b
+    Japan,yearly,JPY,6600,,checked,a,b
+    Japan,family,JPY,1480,,checked,a,b
+
+    """
+  in_japan(list, () => {
+    write_file("rates", "currency,source,rate,source\nJPY,bank,155,feed\n")
+    write_file("draft", "plan,country,price,currency\nweekly,France,1.99,EUR\n")
+    expect run_command("setup rates --current list") == CommandResult { stdout: japan_report }
+    expect run_command("setup rates --current list --out draft")
+      == CommandResult { stdout: japan_report }
+    expect run_command(update) == would_drop(`"claims"`, "list")
+    expect read_file("list") == list and read_file("draft") == japan_saved
+  })
+}
+
+test "a repeat of a heading that's read is refused by name" with scenarios {
+  (file, headings) = each(("list", "country,plan,currency,price"), ("rates", "currency,rate"))
+  (heading, padding) = (each(headings.split(',').list()), each("", " "))
+  in_japan(japan_list, () => {
+    write_file("./{file}", "note,note,{headings},{padding}{heading}\n")
+    expect run_command(update) == refused("{file}: two columns are headed \"{heading}\"")
+  })
+}
+
 fn is_refused_as_repeat(ran: CommandResult, option: Str) -> Bool {
   ran is CommandResult { exit_code: 2, stdout: "", .. }
     and ran.stderr.starts_with("ladders: {option} was given twice")
