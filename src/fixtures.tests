@@ -1,4 +1,5 @@
 // Values that several modules' tests share.
+import csv
 import ./countries { Country }
 import ./endings { Ending }
 import ./ladder { Keep, Plan, Plans }
@@ -54,4 +55,33 @@ pub const setup_text = `
 
 pub fn with_step(setup: Str, step: Str) -> Text {
   setup.replace(`"endings"`, `"claim_step_percent": ` + step + `, "endings"`)
+}
+
+// There are few of these, so that they often repeat.
+pub table OwnHeading | text: Str {
+  missing            | ""
+  note               | "note"
+  padded_note        | " note"
+  two_lines          | "a, \"b\"\r\nc"
+  claims             | "claims"
+  capital_price      | "Price"
+  capital_rate       | "Rate"
+}
+
+pub data OwnColumn { position: Size, heading: OwnHeading, cell: Text }
+
+pub fn with_own_columns(take rows: List<List<Text>>, columns: [OwnColumn]) -> Text {
+  var table = csv.Writer.for_programs(',')
+  for at, edit row in rows {
+    for column in columns {
+      row.insert(
+        column.position % (row.size + 1),
+        if at == 0 { column.heading.text } else { column.cell },
+      )
+    }
+
+    table.write_row(row)
+  }
+
+  table.take_text()
 }

@@ -1,12 +1,25 @@
-import ./fixtures { duty_free, three_plans }
+import ./fixtures { OwnColumn, duty_free, three_plans, with_own_columns }
 
 // Reads rows that have a column of notes before the usual four.
 fn prices_from(rows: [List<Text>]) -> List<Price?> {
   var table = csv.Writer.for_programs(',')
   table.write_row(["note", "country", "plan", "currency", "price"])
   for row in rows { table.write_row(row) }
+  read_prices(table.take_text())
+}
+
+fn read_prices(text: Str) -> List<Price?> {
   (plans, country) = (three_plans(5, 40, 9), duty_free(1))
-  Current.read(table.take_text(), plans, [country]).prices_in(country, plans)
+  Current.read(text, plans, [country]).prices_in(country, plans)
+}
+
+test "columns of her own change no price" (columns: List<OwnColumn>) {
+  rows: List<List<Text>> = [
+    ["country", "plan", "currency", "price"],
+    ["Freeport", "monthly", "EUR", "4.99"],
+    ["Freeport", "family", "EUR", "8.99"],
+  ]
+  expect read_prices(with_own_columns(rows, columns)) == [499, none, 899]
 }
 
 data Spacer { position: Size, note: Text, spaces: [Bool; 4] }

@@ -1,4 +1,4 @@
-import ./fixtures { currency }
+import ./fixtures { OwnColumn, currency, with_own_columns }
 
 fn refusal(rows: Str) -> Text? {
   _ = read("currency,rate\n{rows}", currency("USD"), ["EUR"]) catch e { return e.message }
@@ -25,4 +25,10 @@ test "columns are found by name, however a spreadsheet has saved them" {
   expect read(each("code,rate\nEUR,1", "currency,price\nEUR,1"), currency("USD"), [
     "EUR",
   ]) fails Invalid { .. }
+}
+
+test "extra columns change no rate" (columns: List<OwnColumn>) {
+  text = with_own_columns([["currency", "rate"], ["RUB", "N/A"], ["EUR", "0.92"]], columns)
+  rates = read(text, currency("USD"), ["EUR"])
+  expect rates.size == 2 and rates.get("EUR") == 0.92 and rates.get("USD") == 1
 }
