@@ -68,6 +68,9 @@ unit of your home currency buys, with up to ten decimals.
 **The price list** is CSV, with the columns `country`, `plan`, `currency`, `price` and `claims`.
 `--current` needs only the first four, and a plan that has no row gets a new price.
 
+Both may have columns of your own, even ones that share a heading. But a repeat of a heading that's read,
+such as `price` or `rate`, is refused.
+
 ## Pricing each market on its own terms
 [example/markets.json](example/markets.json) uses regions, floors and fixed prices:
 

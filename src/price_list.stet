@@ -2,6 +2,7 @@
 import csv
 import ./countries { Country, have_own_names }
 import ./decision { Rung }
+import ./columns
 import ./input { Invalid }
 import ./ladder { Plan }
 import ./money { Price }
@@ -74,8 +75,9 @@ pub fn Current.read(text: Str, plans: [Plan], countries: [Country]) -> Current {
 }
 
 fn read_rows(text: Str) -> List<Row> {
-  options = csv.RecordOptions { trim_cells: true, unescape_formulas: true }
-  csv.decode<Row>(text, ',', options) catch e { fail Invalid { message: "{e}" } }
+  options = columns.options_for<Row>(text)
+  records = csv.RecordOptions { trim_cells: true, unescape_formulas: true }
+  csv.decode_with<Row>(text, options, records: records) catch e { fail Invalid { message: "{e}" } }
 }
 
 // Whether a row has this price, in its country's own currency.

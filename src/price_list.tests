@@ -13,13 +13,13 @@ fn read_prices(text: Str) -> List<Price?> {
   Current.read(text, plans, [country]).prices_in(country, plans)
 }
 
-test "columns of her own change no price" (columns: List<OwnColumn>) {
+test "columns of her own change no price" (extras: List<OwnColumn>) {
   rows: List<List<Text>> = [
     ["country", "plan", "currency", "price"],
     ["Freeport", "monthly", "EUR", "4.99"],
     ["Freeport", "family", "EUR", "8.99"],
   ]
-  expect read_prices(with_own_columns(rows, columns)) == [499, none, 899]
+  expect read_prices(with_own_columns(rows, extras)) == [499, none, 899]
 }
 
 data Spacer { position: Size, note: Text, spaces: [Bool; 4] }

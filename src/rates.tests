@@ -27,8 +27,18 @@ test "columns are found by name, however a spreadsheet has saved them" {
   ]) fails Invalid { .. }
 }
 
-test "extra columns change no rate" (columns: List<OwnColumn>) {
-  text = with_own_columns([["currency", "rate"], ["RUB", "N/A"], ["EUR", "0.92"]], columns)
+test "extra columns change no rate" (extras: List<OwnColumn>) {
+  text = with_own_columns([["currency", "rate"], ["RUB", "N/A"], ["EUR", "0.92"]], extras)
   rates = read(text, currency("USD"), ["EUR"])
   expect rates.size == 2 and rates.get("EUR") == 0.92 and rates.get("USD") == 1
+}
+
+test "damaged CSV is refused, even in a row that isn't used" {
+  expect refusal("EUR,1\n" + each(`RUB,"9`, `RUB,9"`, "RUB", "RUB,9,0")) is some(message)
+    and message.contains("on line 3")
+}
+
+test "an extra column's text can be of any length" {
+  text = "currency,rate,note\nEUR,0.92," + "x".repeat(2_000_000)
+  expect read(text, currency("USD"), ["EUR"]).get("EUR") == 0.92
 }

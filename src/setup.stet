@@ -3,7 +3,7 @@ import json { Json }
 import scan
 import ./countries { Country, have_own_names }
 import ./endings { Ending, has_ending, permits }
-import ./input { Invalid }
+import ./input { Invalid, padding }
 import ./ladder { Keep, Plan, Plans }
 import ./money { Currency, Price }
 import ./policy { PercentAbove, PercentBelow, Policy, Tolerance }
@@ -267,9 +267,6 @@ fn read_endings(by_code: Map<Text, json.RawJson>, currency: Currency) -> List<En
     message: "\"{text}\" can't end a price in {currency.code}, which has {currency.decimals} decimals",
   })
 }
-
-// What's trimmed from a cell of the current list.
-const padding = ascii_set(" \t")
 
 // Whether these are all of a country's fixed prices and no others, each for one of the plans.
 spec fn CountryEntry.fixes_just(
