@@ -1,5 +1,9 @@
 # Notes
 
+## Open questions
+- **Should `--out x > x` be refused?** The shell empties x first, so it's taken to be an empty file. The
+  list then replaces the report, and the reasons for any changes are lost.
+
 ## Rules that must always hold
 1. Every price has one of the endings that I permit.
 2. Every price is written with its currency's own number of decimals.
@@ -16,6 +20,7 @@
 10. If I give one, such a file is only replaced if it's a price list with nothing in columns of my own.
 11. No price, whether new, unchanged or fixed, keeps less than its plan's floor.
 12. The claims' step never changes a price, a reason, or whether a country has prices.
+13. Unused endings and columns of my own never change a price or a claim.
 
 ## Other rules
 - My constraints are just those that README.md gives, and none is bent to give a country prices.

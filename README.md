@@ -179,7 +179,7 @@ prices that stay, and that can leave it near the edge.
   columns.
 
 Those last two rules go by one look at the file before it's saved. So don't edit it during a run, or
-your edit may be overwritten without warning.
+send the report to it, since either may be overwritten without warning.
 
 **Checked on every run:** nothing can be proved about Python, so each of its answers has to equal the
 same calculation in whole numbers. If one didn't, the program would stop before it printed or saved
@@ -193,6 +193,8 @@ any price.
   blames are checked by trying every combination.
 - That runs with and without a step differ only in their claims. The code that decides a country's
   prices and reasons isn't given the step.
+- That unused endings and columns of your own change no price or claim, and that a repeat of an option,
+  or of a heading that's read, is refused.
 - That `--out` can't name the setup or the rates.
 - That `--out` may name an empty file, a draft, or a list whose extra columns have no heading or text.
 - That a good setup isn't refused, and that a step that's out of range, or a floor that's more than its

@@ -1,8 +1,8 @@
 // The price list, which is a CSV file with a row for each plan in each country.
 import csv
+import ./columns
 import ./countries { Country, have_own_names }
 import ./decision { Rung }
-import ./columns
 import ./input { Invalid }
 import ./ladder { Plan }
 import ./money { Price }
