@@ -1,26 +1,32 @@
-import ./fixtures { setup_text, with_step }
 import ./rates
+import ./samples {
+  SampleRegion, SampleSetup, SampleTolerance, japan, monthly, plan, two_countries, us, yearly,
+}
 
 fn countries_in(text: Str) -> List<Country> {
   setup = read(text)
   setup.countries(rates.read("currency,rate\nJPY,150\n", setup.policy.home, setup.currency_codes()))
 }
 
-// Returns the message for the setup with this edit.
-fn refusal(from: Str, to: Str, text: Str = setup_text) -> Text {
-  _ = countries_in(text.replace(from, to)) catch e { return e.message }
+fn message_for(text: Str) -> Text {
+  _ = countries_in(text) catch e { return e.message }
   "accepted"
 }
 
+// Returns the message for a setup whose text has this slip.
+fn refusal(from: Str, to: Str, setup: SampleSetup = two_countries) -> Text {
+  message_for(setup.text().replace(from, to))
+}
+
 test "plans and the tolerance are read" {
-  policy = read(setup_text).policy
+  policy = read(two_countries.text()).policy
   expect policy.tolerance == Tolerance { below: 6, above: 10 }
   expect policy.plans[1]
     == Plan { name: "yearly", keep: 34, savings: [Saving { percent: 30, times: 12, versus: 0 }] }
 }
 
 test "tax that's added at checkout costs nothing, and a country can have its own fee" {
-  expect countries_in(setup_text).map(country => country.terms)
+  expect countries_in(two_countries.text()).map(country => country.terms)
     == [Terms { tax: 0, fee: 15, rate: 1 }, Terms { tax: 10, fee: 30, rate: 150 }]
 }
 
@@ -54,12 +60,13 @@ test "a value that's out of range or misspelled is refused, with its line" {
 
 test "endings that the strict decoder refuses only matter if they're used" {
   odd = each(`{"a": 1, "a": 2}`, "[".repeat(20_000) + "]".repeat(20_000))
-  expect refusal(`"USD":`, `"RUB": ` + odd + `, "USD":`) == "accepted"
-  expect refusal(`[".99"]`, odd) == "the endings for USD must be a list, with each one in quotes"
+  expect message_for(two_countries.with_endings("RUB", odd).text()) == "accepted"
+  expect message_for(two_countries.with_endings("USD", odd).text())
+    == "the endings for USD must be a list, with each one in quotes"
 }
 
 test "unused endings hide no other mistake" {
-  text = setup_text.replace(`"USD":`, `"RUB": {"a": 1, "a": 2}, "USD":`)
+  setup = two_countries.with_endings("RUB", `{"a": 1, "a": 2}`)
   (from, to) = each(
     (": 12", ": 12.0"),
     ("tax_in_price", "tax_included"),
@@ -68,37 +75,29 @@ test "unused endings hide no other mistake" {
     (`"tax_percent": 10`, `"tax_percent": 10, "tax_percent": 8`),
     (`"tax_percent": 10`, `"tax_percent": 10, "fixed": null`),
   )
-  expect refusal(from, to, text) == refusal(from, to) and refusal(from, to) != "accepted"
+  expect refusal(from, to, setup) == refusal(from, to) and refusal(from, to) != "accepted"
 }
 
 test "a damaged setup doesn't cause a panic" (position: u16, damage: Char) {
-  text = each(setup_text, markets_text)
+  text = each(two_countries, markets).text()
   at = Int(position) % text.size
   _ = countries_in("{text[..at]}{damage}{text[at + 1..]}") catch _ {}
 }
 
-const markets_text = `
-  {
-    "home_currency": "USD",
-    "store_fee_percent": 15,
-    "tolerance": {"below_percent": 6, "above_percent": 10},
-    "plans": [{"name": "monthly", "keep": 4.25}, {"name": "yearly", "keep": 34}],
-    "regions": [
-      {"name": "spare", "level_percent": 120, "tolerance": {"below_percent": 7, "above_percent": 9}},
-      {"name": "asia", "level_percent": 80}
-    ],
-    "endings": {"USD": [".99"], "JPY": ["00", "80"]},
-    "countries": [
-      {"name": "United States", "currency": "USD", "tax_percent": 0, "fixed": {"yearly": "29.99"}},
-      {"name": "Japan", "currency": "JPY", "tax_percent": 10, "region": "asia"}
-    ]
-  }
-  `
+const markets = SampleSetup {
+  ..two_countries,
+  plans: [monthly, plan("yearly", "34")],
+  regions: [
+    SampleRegion { name: "spare", level: 120, tolerance: SampleTolerance { below: 7, above: 9 } },
+    SampleRegion { name: "asia", level: 80 },
+  ],
+  countries: [us.fixing("yearly", "29.99"), japan.in_region("asia")],
+}
 
 test "a country has the region that it names" {
-  expect countries_in(markets_text).map(country => country.region)
+  expect countries_in(markets.text()).map(country => country.region)
     is [none, some(Region { name: "asia", asked: 80, level: 80, tolerance: none })]
-  moved = countries_in(markets_text.replace(`"region": "asia"`, `"region": "spare"`))
+  moved = countries_in(SampleSetup { ..markets, countries: [us, japan.in_region("spare")] }.text())
   expect moved[1].region?.tolerance == Tolerance { below: 7, above: 9 }
 }
 
@@ -113,29 +112,36 @@ test "a mistake in a region is refused, even if no country uses it" {
     ("spare", "spare "),
     ("spare", `sp\nare`),
   )
-  expect refusal(from, to, markets_text).starts_with("line 7: ")
+  expect refusal(from, to, markets).starts_with("line 10: ")
 }
 
 test "a level can be at either end of its range" {
-  expect refusal("120", each("1", "200"), markets_text) == "accepted"
+  expect refusal("120", each("1", "200"), markets) == "accepted"
 }
 
 test "a region that's repeated or unknown is refused by name" {
-  expect refusal("spare", "asia", markets_text) == "asia is listed twice"
-  expect refusal(`"region": "asia"`, `"region": "Asia"`, markets_text)
+  expect refusal("spare", "asia", markets) == "asia is listed twice"
+  expect refusal(`"region": "asia"`, `"region": "Asia"`, markets)
     == `Japan is in "Asia", which isn't a listed region`
 }
 
+fn message_for_floor(floor: Str) -> Text {
+  message_for(SampleSetup { ..two_countries, plans: [monthly.with_floor(floor), yearly] }.text())
+}
+
 test "a floor is above zero, no more than keep, and has up to four decimals" {
-  expect refusal("4.25", `4.25, "floor": ` + each("0.0001", "4.25")) == "accepted"
-  expect refusal("4.25", `4.25, "floor": ` + each("0", "-1", "1.00001")).starts_with("line 6: ")
-  expect refusal("4.25", `4.25, "floor": 4.2501`) == "monthly has a floor that's more than its keep"
+  expect message_for_floor(each("0.0001", "4.25")) == "accepted"
+  expect message_for_floor(each("0", "-1", "1.00001")).starts_with("line 6: ")
+  expect message_for_floor("4.2501") == "monthly has a floor that's more than its keep"
 }
 
 test "a fixed price is read as a current one is" {
-  text = markets_text.replace(`".99"`, `".90"`).replace("29.99", each("29.90", "29.9", ` 29.90\t`))
-  [us, japan] = countries_in(text) else panic("there are two countries")
-  expect us.fixed.keys() == ["yearly"] and us.fixed.values() == [2990] and japan.fixed.is_empty()
+  price = each("29.90", "29.9", " 29.90\t")
+  setup =
+    SampleSetup { countries: [us.fixing("yearly", price), japan] }.with_endings("USD", `[".90"]`)
+  [fixed, others] =
+    countries_in(setup.text()).map(country => country.fixed) else panic("there are two countries")
+  expect fixed.keys() == ["yearly"] and fixed.values() == [2990] and others.is_empty()
 }
 
 test "a fixed price that won't do is refused, with its country and its plan" {
@@ -147,23 +153,23 @@ test "a fixed price that won't do is refused, with its country and its plan" {
     ("29.99", "it must be text, in quotes"),
     ("null", "it must be text, in quotes"),
   )
-  expect refusal(`"29.99"`, price, markets_text)
+  expect refusal(`"29.99"`, price, markets)
     == "the fixed price of yearly in United States: {problem}"
 }
 
 test "a price can't be fixed for an unknown plan, or twice" {
-  expect refusal(`"yearly":`, `"weekly":`, markets_text)
+  expect refusal(`"yearly":`, `"weekly":`, markets)
     == "the fixed price of weekly in United States: the setup has no such plan"
-  expect refusal(`"yearly":`, `"yearly": "9.99", "yearly":`, markets_text).starts_with("line 12: ")
+  expect refusal(`"yearly":`, `"yearly": "9.99", "yearly":`, markets).starts_with("line 15: ")
 }
 
 test "the claims' step is from 1 to 25, and 1 if it's left out" {
   step = each(1..=25)
-  expect read(with_step(setup_text, "{step}")).claim_step() == step
-    and read(setup_text).claim_step() == 1
+  expect read(SampleSetup { ..two_countries, step: "{step}" }.text()).claim_step() == step
+    and read(two_countries.text()).claim_step() == 1
 }
 
 test "any other step is refused, with the field's name" {
   step = each("0", "26", "-5", "2.5", "0.5", "1e400", "99999999999999999999", `"5"`)
-  expect refusal(setup_text, with_step(setup_text, step)).contains("claim_step_percent")
+  expect message_for(SampleSetup { ..two_countries, step }.text()).contains("claim_step_percent")
 }
