@@ -1,21 +1,41 @@
-// These tests run the real main, and the real Python, on a simulated machine.
+// These tests run the real main, and the real Python, on a simulated machine. Those of the run as
+// a whole are here, with what the others share. The others are in scenes/, a file for each subject.
 import csv
 import file_details
 import json
 import random
 import server/scenarios { CommandResult, check_all_or_nothing, read_file, run_command, write_file }
 import ./fixtures { setup_text, with_step }
+import ./samples { SampleSetup, two_countries }
 
-fn with_tool(scene: fn()) {
-  files: [(Str, [u8])] = [("setup", setup_text), ("rates", "currency,rate\nJPY,150\n")]
-  scenarios.run(main, autostart: false, files: files, scene)
+// What a scene starts with, in the files "setup", "rates" and "list". The rates have no headings.
+pub data Files {
+  setup: SampleSetup,
+  rates: Text = "BRL,6.2\nCHF,0.82\nEUR,0.88\nINR,88.2\nJPY,150",
+  list: Text? = none,
 }
 
-fn refused(message: Str) -> CommandResult {
+pub fn with_files(files: Files, scene: fn()) {
+  scenarios.run(main, autostart: false, () => {
+    write_file("setup", files.setup.text())
+    write_file("rates", "currency,rate\n{files.rates}\n")
+    if files.list is some(list) { write_file("list", list) }
+    scene()
+  })
+}
+
+pub fn list_of(rows: [Str]) -> Text { "country,plan,currency,price\n{rows.join("\n")}\n" }
+
+pub const update = "setup rates --current list --out list"
+
+pub fn refused(message: Str) -> CommandResult {
   CommandResult { exit_code: 2, stderr: "ladders: {message}\n" }
 }
 
-const first_report = """
+// Nothing is on sale yet.
+pub const first_run = Files { setup: two_countries, rates: "JPY,150" }
+
+pub const first_report = """
   United States (USD)
     monthly   4.99  keeps   4.2400 USD  new
     yearly   39.99  keeps  33.9900 USD  new
@@ -30,15 +50,63 @@ const first_report = """
 
   """
 
+pub const first_list = """
+  country,plan,currency,price,claims
+  United States,monthly,USD,4.99,
+  United States,yearly,USD,39.99,Save 33% compared with 12 × monthly
+  Japan,monthly,JPY,1000,
+  Japan,yearly,JPY,8000,Save 33% compared with 12 × monthly
+
+  """
+
+pub const japan_rows = """
+  Japan,monthly,JPY,800
+  Japan,yearly,JPY,6600
+  Japan,family,JPY,1480
+  """
+
+pub const japan_list = list_of([japan_rows])
+
+// At 155 yen the list meets the constraints, though a fresh start would get none of its prices.
+pub const japan_on_sale = Files {
+  setup: SampleSetup { countries: [samples.japan] },
+  rates: "JPY,155",
+  list: japan_list,
+}
+
+pub const japan_report = """
+  Japan (JPY)
+    monthly   800  keeps   3.9870 USD  unchanged
+    yearly   6600  keeps  32.9032 USD  unchanged
+    family   1480  keeps   7.3741 USD  unchanged
+    Claim for yearly: Save 31% compared with 12 × monthly
+    Claim for family: Save 53% compared with 4 × monthly
+
+  Countries: 1 unchanged, 0 with new prices, 0 with no prices
+
+  """
+
+pub const japan_saved = """
+  country,plan,currency,price,claims
+  Japan,monthly,JPY,800,
+  Japan,yearly,JPY,6600,Save 31% compared with 12 × monthly
+  Japan,family,JPY,1480,Save 53% compared with 4 × monthly
+
+  """
+
+fn with_tool(scene: fn()) {
+  files: [(Str, [u8])] = [("setup", setup_text), ("rates", "currency,rate\nJPY,150\n")]
+  scenarios.run(main, autostart: false, files: files, scene)
+}
+
 test "every country is priced" with scenarios {
-  with_tool(() => {
+  with_files(first_run, () => {
     expect run_command("setup rates") == CommandResult { stdout: first_report }
   })
 }
 
 test "a country that can't be priced doesn't hide the others" with scenarios {
-  with_tool(() => {
-    write_file("setup", setup_text.replace(".99", "9.99"))
+  with_files(Files { setup: two_countries.with_endings("USD", `["9.99"]`) }, () => {
     ran = run_command("setup rates")
     expect ran.exit_code == 1
       and ran.stderr == "ladders: 1 country can't be priced, so there's no price list\n"
@@ -48,7 +116,7 @@ test "a country that can't be priced doesn't hide the others" with scenarios {
 }
 
 test "a mistake in a file is reported with the file's name" with scenarios {
-  with_tool(() => {
+  with_files(first_run, () => {
     expect run_command("setup absent") == refused("absent: no such file or folder")
     write_file("rates", "currency,rate\nJPY,1\nJPY,1\n")
     expect run_command("setup rates") == refused("rates: JPY has two rates")
@@ -100,77 +168,6 @@ fn run_with_current(rows: Str) -> CommandResult {
   write_file("current", "country,plan,currency,price\n{rows}\n")
   run_command("setup rates --current current")
 }
-
-test "current prices stay until the rate takes them out of the tolerance" with scenarios {
-  with_tool(() => {
-    rows = "Japan,yearly,JPY,7800\nJapan,monthly,JPY,1080"
-    calm = run_with_current(rows).stdout
-    expect calm.contains("1080  keeps   4.5800 USD  unchanged")
-    expect calm.ends_with("Countries: 1 unchanged, 1 with new prices, 0 with no prices\n")
-
-    write_file("rates", "currency,rate\nJPY,160\n")
-    weaker = run_with_current(rows).stdout
-    expect weaker.contains("1080  keeps   4.2937 USD  unchanged")
-    expect weaker.contains("8580  keeps  34.1250 USD  was 7800")
-  })
-}
-
-test "current prices are found in a list that a spreadsheet has rearranged" with scenarios {
-  with_tool(() => {
-    rows = [
-      "\u{feff}price,plan,note,currency,country",
-      `7800, yearly ,,JPY,"Japan"`,
-      "1080,monthly,x,JPY,Japan",
-    ]
-    write_file("current", rows.join("\r\n"))
-    printed = run_command("setup rates --current current").stdout
-    expect printed.contains("monthly  1080  keeps   4.5800 USD  unchanged")
-    expect printed.contains("yearly   7800  keeps  33.0933 USD  unchanged")
-  })
-}
-
-test "a spreadsheet's blank row in the current list is passed over" with scenarios {
-  with_tool(() => {
-    ran = run_with_current("Japan,yearly,JPY,7800\n,,,\nJapan,monthly,JPY,1080")
-    expect ran.stdout.ends_with("Countries: 1 unchanged, 1 with new prices, 0 with no prices\n")
-  })
-}
-
-test "a current list that can't be read isn't taken for an empty one" with scenarios {
-  contents: Str? = each(none, "", "country,plan,price\n", "country,plan,currency,price\nJapan,mon")
-  with_tool(() => {
-    if contents is some(text) { write_file("list", text) }
-    expect run_command(update) is CommandResult { exit_code: 2, stdout: "", .. }
-    expect read_file("list") == contents
-  })
-}
-
-test "a current price that doesn't fit the setup is refused" with scenarios {
-  (rows, message) = each(
-    ("Japn,monthly,JPY,980", "monthly in Japn: the setup has no such country"),
-    ("Japan,weekly,JPY,980", "weekly in Japan: the setup has no such plan"),
-    ("Japan,yearly,USD,40", "yearly in Japan: the price is in USD, but the country uses JPY"),
-    (
-      "Japan,yearly,JPY,8.000",
-      `yearly in Japan: "8.000" isn't a price in JPY, which has 0 decimals`,
-    ),
-    ("Japan,yearly,JPY,1\nJapan,yearly,JPY,2", "yearly in Japan: it has two prices"),
-  )
-  with_tool(() => {
-    expect run_with_current(rows) == refused("current: {message}")
-  })
-}
-
-const first_list = """
-  country,plan,currency,price,claims
-  United States,monthly,USD,4.99,
-  United States,yearly,USD,39.99,Save 33% compared with 12 × monthly
-  Japan,monthly,JPY,1000,
-  Japan,yearly,JPY,8000,Save 33% compared with 12 × monthly
-
-  """
-
-const update = "setup rates --current list --out list"
 
 test "the price list is saved, and is stable as the next run's current one" with scenarios {
   with_tool(() => {
@@ -234,35 +231,6 @@ const japan_setup = `
     "countries": [{"name": "Japan", "currency": "JPY", "tax_percent": 10}]
   }
   `
-
-// At 155 yen these meet the constraints, though none is the price that a fresh start would get.
-const japan_list = """
-  country,plan,currency,price
-  Japan,monthly,JPY,800
-  Japan,yearly,JPY,6600
-  Japan,family,JPY,1480
-
-  """
-
-const japan_report = """
-  Japan (JPY)
-    monthly   800  keeps   3.9870 USD  unchanged
-    yearly   6600  keeps  32.9032 USD  unchanged
-    family   1480  keeps   7.3741 USD  unchanged
-    Claim for yearly: Save 31% compared with 12 × monthly
-    Claim for family: Save 53% compared with 4 × monthly
-
-  Countries: 1 unchanged, 0 with new prices, 0 with no prices
-
-  """
-
-const japan_saved = """
-  country,plan,currency,price,claims
-  Japan,monthly,JPY,800,
-  Japan,yearly,JPY,6600,Save 31% compared with 12 × monthly
-  Japan,family,JPY,1480,Save 53% compared with 4 × monthly
-
-  """
 
 fn in_japan(list: Str, scene: fn()) {
   files: [(Str, [u8])] = [
@@ -522,25 +490,6 @@ test "a second --out is refused, however it's written" with scenarios {
   in_japan(japan_list, () => {
     expect is_refused_as_repeat(run_command("setup rates {first}a {second}{other}"), "--out")
     expect read_file("a") is none and read_file("b") is none
-  })
-}
-
-test "a country isn't counted as unchanged if one of its prices changed" with scenarios {
-  in_japan(japan_list, () => {
-    write_file("rates", "currency,rate\nJPY,160\n")
-    stdout = """
-      Japan (JPY)
-        monthly   880  keeps   4.2500 USD  was 800
-        yearly   6600  keeps  31.8750 USD  unchanged
-        family   1480  keeps   7.1437 USD  unchanged
-        Claim for yearly: Save 37% compared with 12 × monthly
-        Claim for family: Save 57% compared with 4 × monthly
-        Why monthly changed: 800 keeps 3.8625 USD, under the minimum of 3.9100 USD
-
-      Countries: 0 unchanged, 1 with new prices, 0 with no prices
-
-      """
-    expect run_command("setup rates --current list") == CommandResult { stdout }
   })
 }
 

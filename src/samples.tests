@@ -40,8 +40,12 @@ pub const yearly = plan("yearly", "34").saving(30, 12, "monthly")
 pub const family = plan("family", "7.65").saving(50, 4, "monthly")
 
 pub const premium = SampleRegion { name: "premium", level: 120 }
-pub const emerging =
-  SampleRegion { name: "emerging", level: 40, tolerance: SampleTolerance { below: 15, above: 20 } }
+
+pub const emerging = SampleRegion {
+  name: "emerging",
+  level: 40,
+  tolerance: SampleTolerance { below: 15, above: 20 },
+}
 
 const usual_endings: List<(Text, Text)> = [
   ("BRL", `[".90"]`),
@@ -57,8 +61,13 @@ pub const germany = SampleCountry { name: "Germany", currency: "EUR", tax: "19" 
 pub const india = SampleCountry { name: "India", currency: "INR", tax: "18" }
 pub const japan = SampleCountry { name: "Japan", currency: "JPY", tax: "10" }
 pub const switzerland = SampleCountry { name: "Switzerland", currency: "CHF", tax: "8.1" }
-pub const us =
-  SampleCountry { name: "United States", currency: "USD", tax: "7.5", tax_in_price: false }
+
+pub const us = SampleCountry {
+  name: "United States",
+  currency: "USD",
+  tax: "7.5",
+  tax_in_price: false,
+}
 
 // A small setup, for tests whose subject isn't its prices.
 pub const two_countries = SampleSetup {
