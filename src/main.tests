@@ -1,10 +1,8 @@
 // These tests run the real main, and the real Python, on a simulated machine. Those of the run as
 // a whole are here, with what the others share. The others are in scenes/, a file for each subject.
 import csv
-import file_details
 import json
-import random
-import server/scenarios { CommandResult, check_all_or_nothing, read_file, run_command, write_file }
+import server/scenarios { CommandResult, read_file, run_command, write_file }
 import ./fixtures { setup_text, with_step }
 import ./samples { SampleSetup, two_countries }
 
@@ -30,6 +28,10 @@ pub const update = "setup rates --current list --out list"
 
 pub fn refused(message: Str) -> CommandResult {
   CommandResult { exit_code: 2, stderr: "ladders: {message}\n" }
+}
+
+pub fn would_drop(column: Str, name: Str) -> CommandResult {
+  refused("--out would drop column {column} from {name}: save under another name")
 }
 
 // Nothing is on sale yet.
@@ -66,6 +68,12 @@ pub const japan_rows = """
   """
 
 pub const japan_list = list_of([japan_rows])
+
+// Japan's list with more columns, whose cells are the same in every row.
+pub fn japan_list_with(headings: Str, cells: Str) -> Text {
+  rows = japan_rows.lines().map(row => "{row},{cells}\n")
+  "country,plan,currency,price,{headings}\n{rows.join("")}"
+}
 
 // At 155 yen the list meets the constraints, though a fresh start would get none of its prices.
 pub const japan_on_sale = Files {
@@ -169,54 +177,6 @@ fn run_with_current(rows: Str) -> CommandResult {
   run_command("setup rates --current current")
 }
 
-test "the price list is saved, and is stable as the next run's current one" with scenarios {
-  with_tool(() => {
-    expect run_command("setup rates --out list") == CommandResult { stdout: first_report }
-    expect read_file("list") == first_list
-    write_file("rates", "currency,rate\nJPY,156\n")
-    expect run_command(update).exit_code == 0 and read_file("list") == first_list
-  })
-}
-
-test "awkward names survive the round trip" with scenarios {
-  name = each("Korea, Republic of", "=1+1", "'=1", `Côte d'\"Ivoire\"`)
-  with_tool(() => {
-    write_file("setup", setup_text.replace("Japan", name))
-    expect run_command("setup rates --out list").exit_code == 0
-    expect run_command(update).stdout.contains("Countries: 2 unchanged")
-  })
-}
-
-test "the list is left alone if a country can't be priced" with scenarios {
-  with_tool(() => {
-    write_file("list", first_list)
-    write_file("setup", setup_text.replace(".99", "9.99"))
-    expect run_command(update).exit_code == 1 and read_file("list") == first_list
-  })
-}
-
-test "the list can't replace the setup or the rates" with scenarios {
-  name = each("setup", "rates")
-  with_tool(() => {
-    expect run_command("setup rates --out ./{name}") == refused("--out would overwrite {name}")
-  })
-}
-
-test "a list that can't be saved is reported" with scenarios {
-  with_tool(() => {
-    expect run_command("setup rates --out absent/list").exit_code == 3
-  })
-}
-
-test "whatever fails, the list is the old one or the new one" with scenarios {
-  set_time_limit(120s)
-  with_tool(() => {
-    write_file("list", first_list)
-    write_file("rates", "currency,rate\nJPY,190\n")
-    check_all_or_nothing(update)
-  })
-}
-
 const japan_setup = `
   {
     "home_currency": "USD",
@@ -239,205 +199,6 @@ fn in_japan(list: Str, scene: fn()) {
     ("list", list),
   ]
   scenarios.run(main, autostart: false, files: files, scene)
-}
-
-fn needs_current(name: Str) -> CommandResult {
-  refused("--out would overwrite {name}: give it as --current, or delete it to start afresh")
-}
-
-test "forgetting --current doesn't replace the list on sale" with scenarios {
-  in_japan(japan_list, () => {
-    expect run_command("setup rates --out list") == needs_current("list")
-    expect read_file("list") == japan_list
-    expect run_command(update) == CommandResult { stdout: japan_report }
-  })
-}
-
-type Route = same_name | dotted | absolute | symbolic_link | hard_link
-
-// Returns a path that leads to the file "list".
-fn Route.make(self) -> Path {
-  host = scenarios.main_host()
-  match self {
-    :same_name => return "list"
-    :dotted => return "./list"
-    :absolute => return "/here/list"
-    :symbolic_link => host.run_function(() => file_details.make_symlink("list", "link"))
-    :hard_link => host.run_function(() => file_details.make_hard_link("list", "link"))
-  }
-
-  "link"
-}
-
-// Unlike read_file, this follows links.
-fn read_through(path: Path) -> List<u8> { scenarios.main_host().run_function(() => io.read(path)) }
-
-test "without --current, a file is only saved over if it's empty" (contents: List<u8>, route: Route)
-    with scenarios {
-  with_tool(() => {
-    write_file("list", contents)
-    out = route.make()
-    ran = run_command("setup rates --out {out.display()}")
-    if contents.is_empty() {
-      expect ran == CommandResult { stdout: first_report } and read_through(out) == first_list.bytes
-    } else {
-      expect ran == needs_current(out.display()) and read_through(out) == contents
-    }
-  })
-}
-
-test "a device isn't taken for a list" with scenarios {
-  with_tool(() => {
-    expect run_command("setup rates --out /dev/null") == CommandResult { stdout: first_report }
-  })
-}
-
-fn would_drop(column: Str, name: Str) -> CommandResult {
-  refused("--out would drop column {column} from {name}: save under another name")
-}
-
-test "saving doesn't drop a column of her own, and a draft is still replaced" with scenarios {
-  with_ids = """
-    country,plan,currency,price,claims,product_id
-    Japan,monthly,JPY,800,,app.monthly
-    Japan,yearly,JPY,6600,,app.yearly
-    Japan,family,JPY,1480,,app.family
-
-    """
-  in_japan(with_ids, () => {
-    expect run_command("setup rates --current list --out ./list")
-      == would_drop(`"product_id"`, "./list")
-    expect read_file("list") == with_ids
-
-    write_file("draft", with_ids)
-    expect run_command("setup rates --current list --out draft")
-      == would_drop(`"product_id"`, "draft")
-    expect read_file("draft") == with_ids
-
-    write_file(
-      "draft",
-      each(japan_list, "plan,country,price,currency\nweekly,France,1.99,EUR\n", ""),
-    )
-    expect run_command("setup rates --current list --out draft")
-      == CommandResult { stdout: japan_report }
-    expect read_file("list") == with_ids and read_file("draft") == japan_saved
-  })
-}
-
-// Row 0 has the headings, and row 4 has no price.
-type RowIndex = Int where 0 <= it <= 4
-
-// A column beyond the five, which has text in one row or in none.
-data Extra { text_at: RowIndex?, has_spaces: Bool }
-
-fn Extra.cells(self, number: Size) -> List<Text> {
-  List.filled_by(5, row => {
-    if @text_at == row { "mine, {number}" } else if @has_spaces { " ".repeat(number) } else { "" }
-  })
-}
-
-test "her list is saved over just when it has no text outside the five columns" (
-  extras: List<Extra>,
-  order: u64,
-  route: Route,
-) with scenarios {
-  var columns: List<List<Text>> = [
-    ["country", "Japan", "Japan", "Japan", ""],
-    ["plan", "monthly", "yearly", "family", ""],
-    ["currency", "JPY", "JPY", "JPY", ""],
-    ["price", "800", "6600", "1480", ""],
-    ["claims", "", "Save 30%", "", ""],
-  ]
-  for at, extra in extras { columns.push(extra.cells(at + 1)) }
-  var rng = random.new(order), table = csv.Writer.for_programs(',')
-  rng.shuffle(edit columns)
-  for row in 0..5 { table.write_row(columns.map(cells => cells[row])) }
-  list = table.take_text()
-
-  in_japan(list, () => {
-    out = route.make()
-    ran = run_command("setup rates --current list --out {out.display()}")
-    if columns.find_where(cells => cells.any(cell => cell.starts_with("mine"))) is some(at) {
-      heading = columns[at][0]
-      name = if heading.starts_with("mine") { "\"{heading}\"" } else { "{at + 1}" }
-      expect ran == would_drop(name, out.display()) and read_through(out) == list.bytes
-    } else {
-      expect ran == CommandResult { stdout: japan_report }
-        and read_through(out) == japan_saved.bytes
-    }
-  })
-}
-
-test "an empty column and the columns' order don't keep the list from being saved" with scenarios {
-  rows = [
-    "plan,country,currency,price,claims,",
-    "monthly,Japan,JPY,800,,",
-    "yearly,Japan,JPY,6600,, ",
-    "family,Japan,JPY,1480,,",
-  ]
-  in_japan(rows.join("\n") + "\n", () => {
-    expect run_command(update) == CommandResult { stdout: japan_report }
-    expect read_file("list") == japan_saved
-  })
-}
-
-const list_with_ids = """
-  country,plan,currency,price,product_id
-  Japan,monthly,JPY,800,app.monthly
-  Japan,yearly,JPY,6600,app.yearly
-  Japan,family,JPY,1480,app.family
-
-  """
-
-fn not_a_list(name: Str) -> CommandResult {
-  refused("--out would overwrite {name}, which isn't a price list: save under another name")
-}
-
-test "with --current, her notes aren't taken for a draft" with scenarios {
-  in_japan(japan_list, () => {
-    write_file("notes", "Raise prices in spring\n")
-    expect run_command("setup rates --current list --out notes") == not_a_list("notes")
-    expect read_file("notes") == "Raise prices in spring\n"
-  })
-}
-
-test "with --current, a file of any other kind is only saved over if it's empty" (
-  contents: List<u8>,
-  route: Route,
-) with scenarios {
-  in_japan("", () => {
-    write_file("current", japan_list)
-    write_file("list", contents)
-    out = route.make()
-    ran = run_command("setup rates --current current --out {out.display()}")
-    if contents.is_empty() {
-      expect ran == CommandResult { stdout: japan_report }
-        and read_through(out) == japan_saved.bytes
-    } else {
-      expect ran is CommandResult { exit_code: 2, stdout: "", .. }
-      expect ran.stderr.contains(out.display()) and read_through(out) == contents
-    }
-  })
-}
-
-test "a draft that can't be read isn't replaced" with scenarios {
-  (row, problem): (List<u8>, Str) =
-    each(([0xff], "it isn't UTF-8 text"), (['"'], "a quote isn't closed, on line 5"))
-  draft = concat([japan_list, row])
-  in_japan(japan_list, () => {
-    write_file("draft", draft)
-    expect run_command("setup rates --current list --out draft") == refused("draft: {problem}")
-    expect read_through("draft") == draft
-  })
-}
-
-test "her list keeps its own column when --current names a copy" with scenarios {
-  in_japan(list_with_ids, () => {
-    write_file("backup", list_with_ids)
-    expect run_command("setup rates --current backup --out list")
-      == would_drop(`"product_id"`, "list")
-    expect read_file("list") == list_with_ids
-  })
 }
 
 test "columns of her own can share a heading, and are protected like any other" with scenarios {
@@ -476,10 +237,11 @@ fn is_refused_as_repeat(ran: CommandResult, option: Str) -> Bool {
 test "a second --current is refused, however it's written" with scenarios {
   (first, second) = (each("--current ", "--current="), each("--current ", "--current="))
   other = each("rest", "list")
-  in_japan(list_with_ids, () => {
+  list = japan_list_with("product_id", "app")
+  with_files(Files { ..japan_on_sale, list }, () => {
     write_file("rest", "country,plan,currency,price\n")
     ran = run_command("setup rates {first}list {second}{other} --out list")
-    expect read_file("list") == list_with_ids
+    expect read_file("list") == list
     expect is_refused_as_repeat(ran, "--current")
   })
 }
@@ -487,7 +249,7 @@ test "a second --current is refused, however it's written" with scenarios {
 test "a second --out is refused, however it's written" with scenarios {
   (first, second) = (each("--out ", "--out="), each("--out ", "--out="))
   other = each("b", "a")
-  in_japan(japan_list, () => {
+  with_files(japan_on_sale, () => {
     expect is_refused_as_repeat(run_command("setup rates {first}a {second}{other}"), "--out")
     expect read_file("a") is none and read_file("b") is none
   })
