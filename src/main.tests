@@ -1,7 +1,5 @@
 // These tests run the real main, and the real Python, on a simulated machine. Those of the run as
 // a whole are here, with what the others share. The others are in scenes/, a file for each subject.
-import csv
-import json
 import server/scenarios { CommandResult, read_file, run_command, write_file }
 import ./fixtures { setup_text, with_step }
 import ./samples { SampleSetup, two_countries }
@@ -113,16 +111,6 @@ test "every country is priced" with scenarios {
   })
 }
 
-test "a country that can't be priced doesn't hide the others" with scenarios {
-  with_files(Files { setup: two_countries.with_endings("USD", `["9.99"]`) }, () => {
-    ran = run_command("setup rates")
-    expect ran.exit_code == 1
-      and ran.stderr == "ladders: 1 country can't be priced, so there's no price list\n"
-    expect ran.stdout.contains("(USD)\n  NO PRICES") and ran.stdout.contains("monthly  1000")
-    expect ran.stdout.ends_with("Countries: 0 unchanged, 1 with new prices, 1 with no prices\n")
-  })
-}
-
 test "a mistake in a file is reported with the file's name" with scenarios {
   with_files(first_run, () => {
     expect run_command("setup absent") == refused("absent: no such file or folder")
@@ -134,99 +122,9 @@ test "a mistake in a file is reported with the file's name" with scenarios {
   })
 }
 
-test "a rate that no country uses can't stop the run" with scenarios {
-  rows = each("BTC,0.00001023456789", "RUB,N/A", "RUB,", "RUB,0", "CNY,7.1\nCNY,7.2")
-  with_tool(() => {
-    write_file("rates", "currency,rate\n{rows}\nJPY,150\n")
-    expect run_command("setup rates") == CommandResult { stdout: first_report }
-  })
-}
-
-type Unused = btc | cny | rub
-
-test "rates and endings that no country uses have no effect, whatever they say" (
-  rates: List<(Unused, Text)>,
-  endings: List<Text>,
-  position: Size,
-) with scenarios {
-  var rows: List<List<Text>> = rates.map(((code, rate)) => [code.name.upper_ascii(), rate])
-  rows.insert(position % (rows.size + 1), ["JPY", "150"])
-  var table = csv.Writer.for_programs(',')
-  table.write_row(["currency", "rate"])
-  for row in rows { table.write_row(row) }
-
-  with_tool(() => {
-    write_file("rates", table.take_text())
-    write_file("setup", setup_text.replace(`"USD":`, `"RUB": ` + json.encode(endings) + `, "USD":`))
-    expect run_command("setup rates") == CommandResult { stdout: first_report }
-  })
-}
-
-test "endings that no country uses can be any JSON value" (endings: json.Sample) with scenarios {
-  with_tool(() => {
-    write_file(
-      "setup",
-      setup_text.replace(`"USD":`, `"RUB": ` + endings.tree().json() + `, "USD":`),
-    )
-    expect run_command("setup rates") == CommandResult { stdout: first_report }
-  })
-}
-
 fn run_with_current(rows: Str) -> CommandResult {
   write_file("current", "country,plan,currency,price\n{rows}\n")
   run_command("setup rates --current current")
-}
-
-const japan_setup = `
-  {
-    "home_currency": "USD",
-    "store_fee_percent": 15,
-    "tolerance": {"below_percent": 8, "above_percent": 12},
-    "plans": [
-      {"name": "monthly", "keep": 4.25},
-      {"name": "yearly", "keep": 34, "savings": [{"percent": 30, "times": 12, "versus": "monthly"}]},
-      {"name": "family", "keep": 7.65, "savings": [{"percent": 50, "times": 4, "versus": "monthly"}]}
-    ],
-    "endings": {"JPY": ["00", "80"]},
-    "countries": [{"name": "Japan", "currency": "JPY", "tax_percent": 10}]
-  }
-  `
-
-fn in_japan(list: Str, scene: fn()) {
-  files: [(Str, [u8])] = [
-    ("setup", japan_setup),
-    ("rates", "currency,rate\nJPY,155\n"),
-    ("list", list),
-  ]
-  scenarios.run(main, autostart: false, files: files, scene)
-}
-
-test "columns of her own can share a heading, and are protected like any other" with scenarios {
-  list = """
-    country,plan,currency,price,claims,claims,note,note
-    Japan,monthly,JPY,800,,checked,a,b
-    Japan,yearly,JPY,6600,,checked,a,b
-    Japan,family,JPY,1480,,checked,a,b
-
-    """
-  in_japan(list, () => {
-    write_file("rates", "currency,source,rate,source\nJPY,bank,155,feed\n")
-    write_file("draft", "plan,country,price,currency\nweekly,France,1.99,EUR\n")
-    expect run_command("setup rates --current list") == CommandResult { stdout: japan_report }
-    expect run_command("setup rates --current list --out draft")
-      == CommandResult { stdout: japan_report }
-    expect run_command(update) == would_drop(`"claims"`, "list")
-    expect read_file("list") == list and read_file("draft") == japan_saved
-  })
-}
-
-test "a repeat of a heading that's read is refused by name" with scenarios {
-  (file, headings) = each(("list", "country,plan,currency,price"), ("rates", "currency,rate"))
-  (heading, padding) = (each(headings.split(',').list()), each("", " "))
-  in_japan(japan_list, () => {
-    write_file("./{file}", "note,note,{headings},{padding}{heading}\n")
-    expect run_command(update) == refused("{file}: two columns are headed \"{heading}\"")
-  })
 }
 
 fn is_refused_as_repeat(ran: CommandResult, option: Str) -> Bool {
@@ -270,81 +168,6 @@ fn write_us_setup(plans: [Str], below: Int, above: Int) {
       }
       """,
   )
-}
-
-test "the worst miss is the smallest, even beyond the tolerance's narrower side" with scenarios {
-  plans = [
-    `{"name": "monthly", "keep": 8.5}`,
-    `{"name": "yearly", "keep": 70, "savings": [{"percent": 40, "times": 12, "versus": "monthly"}]}`,
-  ]
-  stdout = """
-    United States (USD)
-      monthly  10.49  keeps   8.9200 USD  new
-      yearly   75.49  keeps  64.1700 USD  new
-      Claim for yearly: Save 40% compared with 12 × monthly
-
-    Countries: 0 unchanged, 1 with new prices, 0 with no prices
-
-    """
-  with_tool(() => {
-    write_us_setup(plans, 20, 5)
-    write_file("empty", "")
-    expect run_command("setup rates --out empty") == CommandResult { stdout }
-  })
-}
-
-test "the worst miss is the smallest with four plans" with scenarios {
-  plans = [
-    `{"name": "monthly", "keep": 4}`,
-    `{"name": "yearly", "keep": 35, "savings": [{"percent": 30, "times": 12, "versus": "monthly"}]}`,
-    `{"name": "family", "keep": 7, "savings": [{"percent": 50, "times": 4, "versus": "monthly"}]}`,
-    `{"name": "student", "keep": 2.4}`,
-  ]
-  stdout = """
-    United States (USD)
-      monthly   4.99  keeps   4.2400 USD  new
-      yearly   40.99  keeps  34.8400 USD  new
-      family    7.99  keeps   6.7900 USD  new
-      student   2.99  keeps   2.5400 USD  new
-      Claim for yearly: Save 31% compared with 12 × monthly
-      Claim for family: Save 59% compared with 4 × monthly
-
-    Countries: 0 unchanged, 1 with new prices, 0 with no prices
-
-    """
-  with_tool(() => {
-    write_us_setup(plans, 10, 10)
-    expect run_command("setup rates --out list") == CommandResult { stdout }
-  })
-}
-
-test "endings that no country uses needn't be a list of text" with scenarios {
-  unused = `"RUB": [90], "EUR": null, "GBP": ".99", "CHF": {"a": 1}, "USD": 99`
-  stdout = """
-    Japan (JPY)
-      monthly   800  keeps   4.1200 USD  new
-      yearly   6600  keeps  34.0000 USD  new
-      family   1480  keeps   7.6200 USD  new
-      Claim for yearly: Save 31% compared with 12 × monthly
-      Claim for family: Save 53% compared with 4 × monthly
-
-    Countries: 0 unchanged, 1 with new prices, 0 with no prices
-
-    """
-  with_tool(() => {
-    write_file("setup", japan_setup.replace(`"80"]`, `"80"], ` + unused))
-    expect run_command("setup rates --out new") == CommandResult { stdout }
-  })
-}
-
-test "endings that a country uses have to be a list of text" with scenarios {
-  endings = each(`["00", 80]`, `"00"`, `["00", null]`, `{"a": 1}`, "80", "null")
-  with_tool(() => {
-    write_file("setup", japan_setup.replace(`["00", "80"]`, endings))
-    expect run_command("setup rates --out new")
-      == refused("setup: the endings for JPY must be a list, with each one in quotes")
-    expect read_file("new") is none
-  })
 }
 
 const markets_setup = `
