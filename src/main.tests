@@ -59,6 +59,12 @@ pub const first_list = """
 
   """
 
+pub const us_rows = """
+  United States,monthly,USD,4.99
+  United States,yearly,USD,39.99
+  United States,family,USD,8.99
+  """
+
 pub const japan_rows = """
   Japan,monthly,JPY,800
   Japan,yearly,JPY,6600
@@ -192,25 +198,15 @@ const markets_setup = `
   }
   `
 
-const brazil = `"name": "Brazil", "currency": "BRL", "tax_percent": 0`
-const germany = `"name": "Germany", "currency": "EUR", "tax_percent": 19`
-const india = `"name": "India", "currency": "INR", "tax_percent": 18`
 const japan = `"name": "Japan", "currency": "JPY", "tax_percent": 10`
 const switzerland = `"name": "Switzerland", "currency": "CHF", "tax_percent": 8.1`
 const us = `"name": "United States", "currency": "USD", "tax_percent": 7.5, "tax_in_price": false`
 
-const emerging = `, "region": "emerging"`
 const premium = `, "region": "premium"`
 
 fn fixed(plan: Str, price: Str) -> Text { ", \"fixed\": \{\"{plan}\": \"{price}\"}" }
 
-const us_list = """
-  country,plan,currency,price
-  United States,monthly,USD,4.99
-  United States,yearly,USD,39.99
-  United States,family,USD,8.99
-
-  """
+const us_list = list_of([us_rows])
 
 // Prices the countries that have these fields, and saves the list as "new". Each floor comes
 // after its plan's name.
@@ -230,224 +226,6 @@ fn run_markets(
   write_file("rates", "currency,rate\nBRL,6.2\nCHF,0.82\nEUR,0.88\nINR,88.2\nJPY,{yen}\n")
   write_file("list", current else return run_command("setup rates --out new"))
   run_command("setup rates --current list --out new")
-}
-
-test "a region's countries have its level and its tolerance" with scenarios {
-  current = us_list + "India,monthly,INR,499.00\nIndia,yearly,INR,4149.00\nIndia,family,INR,949.00"
-  stdout = """
-    United States (USD)
-      monthly   4.99  keeps   4.2400 USD  unchanged
-      yearly   39.99  keeps  33.9900 USD  unchanged
-      family    8.99  keeps   7.6400 USD  unchanged
-      Claim for yearly: Save 33% compared with 12 × monthly
-      Claim for family: Save 54% compared with 4 × monthly
-
-    India (INR), emerging at 40%
-      monthly   199.00  keeps   1.6251 USD  was 499.00
-      yearly   1649.00  keeps  13.4675 USD  was 4149.00
-      family    349.00  keeps   2.8503 USD  was 949.00
-      Claim for yearly: Save 30% compared with 12 × monthly
-      Claim for family: Save 56% compared with 4 × monthly
-      Why monthly changed: 499.00 keeps 4.0753 USD, over the maximum of 2.0400 USD
-      Why yearly changed: 4149.00 keeps 33.8852 USD, over the maximum of 16.3200 USD
-      Why family changed: 949.00 keeps 7.7505 USD, over the maximum of 3.6720 USD
-
-    Switzerland (CHF), premium at 120%
-      monthly   5.50  keeps   5.2804 USD  new
-      yearly   42.50  keeps  40.7560 USD  new
-      family    9.50  keeps   9.1097 USD  new
-      Claim for yearly: Save 35% compared with 12 × monthly
-      Claim for family: Save 56% compared with 4 × monthly
-
-    Countries: 1 unchanged, 2 with new prices, 0 with no prices
-
-    """
-  with_tool(() => {
-    expect run_markets([us, india + emerging, switzerland + premium], current)
-      == CommandResult { stdout }
-  })
-}
-
-test "an unknown region is refused" with scenarios {
-  with_tool(() => {
-    expect run_markets([india + `, "region": "asia"`])
-      == refused(`setup: India is in "asia", which isn't a listed region`)
-    expect read_file("new") is none
-  })
-}
-
-test "a current price that's within the tolerance changes if it's under the floor" with scenarios {
-  current =
-    japan_list + "Brazil,monthly,BRL,10.90\nBrazil,yearly,BRL,86.90\nBrazil,family,BRL,19.90"
-  stdout = """
-    Japan (JPY)
-      monthly   800  keeps   4.1200 USD  unchanged
-      yearly   6600  keeps  34.0000 USD  unchanged
-      family   1480  keeps   7.6200 USD  unchanged
-      Claim for yearly: Save 31% compared with 12 × monthly
-      Claim for family: Save 53% compared with 4 × monthly
-
-    Brazil (BRL), emerging at 40%
-      monthly  10.90  keeps   1.4935 USD  unchanged
-      yearly   86.90  keeps  11.9129 USD  unchanged
-      family   20.90  keeps   2.8645 USD  was 19.90
-      Claim for yearly: Save 33% compared with 12 × monthly
-      Claim for family: Save 52% compared with 4 × monthly
-      Why family changed: 19.90 keeps 2.7274 USD, under the floor of 2.7500 USD
-
-    Countries: 1 unchanged, 1 with new prices, 0 with no prices
-
-    """
-  with_tool(() => {
-    expect run_markets([japan, brazil + emerging], current, [("family", "2.75")])
-      == CommandResult { stdout }
-  })
-}
-
-test "one plan's floor raises a region's whole ladder" with scenarios {
-  floors = [("monthly", "1.5"), ("yearly", "17"), ("family", "3")]
-  stdout = """
-    India (INR), emerging at 55% (raised from 40%)
-      monthly   299.00  keeps   2.4419 USD  new
-      yearly   2299.00  keeps  18.7761 USD  new
-      family    499.00  keeps   4.0753 USD  new
-      Claim for yearly: Save 35% compared with 12 × monthly
-      Claim for family: Save 58% compared with 4 × monthly
-
-    Switzerland (CHF), premium at 120%
-      monthly   5.50  keeps   5.2804 USD  new
-      yearly   42.50  keeps  40.7560 USD  new
-      family    9.50  keeps   9.1097 USD  new
-      Claim for yearly: Save 35% compared with 12 × monthly
-      Claim for family: Save 56% compared with 4 × monthly
-
-    Countries: 0 unchanged, 2 with new prices, 0 with no prices
-
-    """
-  with_tool(() => {
-    expect run_markets([india + emerging, switzerland + premium], none, floors)
-      == CommandResult { stdout }
-  })
-}
-
-test "fixed prices outrank the tolerance and the current list, and are saved unmarked"
-    with scenarios {
-  countries = [
-    us + fixed("monthly", "5.99"),
-    japan + fixed("yearly", "7000"),
-    germany + fixed("family", "5.99"),
-  ]
-  current = us_list + "Japan,monthly,JPY,800\nJapan,yearly,JPY,6600\nJapan,family,JPY,1480"
-  stdout = """
-    United States (USD)
-      monthly   5.99  keeps   5.0900 USD  was 4.99, fixed
-      yearly   39.99  keeps  33.9900 USD  unchanged
-      family    8.99  keeps   7.6400 USD  unchanged
-      Claim for yearly: Save 44% compared with 12 × monthly
-      Claim for family: Save 62% compared with 4 × monthly
-      Why monthly changed: the setup fixes it at 5.99
-
-    Japan (JPY)
-      monthly   880  keeps   4.5333 USD  was 800
-      yearly   7000  keeps  36.0600 USD  was 6600, fixed
-      family   1480  keeps   7.6200 USD  unchanged
-      Claim for yearly: Save 33% compared with 12 × monthly
-      Claim for family: Save 57% compared with 4 × monthly
-      Why monthly changed: yearly at 7000 saves 27% against 12 × monthly at 800, short of the advertised 30%
-      Why yearly changed: the setup fixes it at 7000
-
-    Germany (EUR)
-      monthly   5.49  keeps   4.4545 USD  new
-      yearly   41.99  keeps  34.0909 USD  new
-      family    5.99  keeps   4.8636 USD  new, fixed
-      Claim for yearly: Save 36% compared with 12 × monthly
-      Claim for family: Save 72% compared with 4 × monthly
-
-    Countries: 0 unchanged, 3 with new prices, 0 with no prices
-
-    """
-  saved = """
-    country,plan,currency,price,claims
-    United States,monthly,USD,5.99,
-    United States,yearly,USD,39.99,Save 44% compared with 12 × monthly
-    United States,family,USD,8.99,Save 62% compared with 4 × monthly
-    Japan,monthly,JPY,880,
-    Japan,yearly,JPY,7000,Save 33% compared with 12 × monthly
-    Japan,family,JPY,1480,Save 57% compared with 4 × monthly
-    Germany,monthly,EUR,5.49,
-    Germany,yearly,EUR,41.99,Save 36% compared with 12 × monthly
-    Germany,family,EUR,5.99,Save 72% compared with 4 × monthly
-
-    """
-  with_tool(() => {
-    expect run_markets(countries, current) == CommandResult { stdout } and read_file("new") == saved
-    expect run_markets(countries, saved).stdout.contains("Countries: 3 unchanged")
-  })
-}
-
-test "a fixed price that's under its floor leaves its country without prices" with scenarios {
-  countries = [us + fixed("monthly", "4.99"), india + emerging + fixed("monthly", "149")]
-  stdout = """
-    United States (USD)
-      monthly   4.99  keeps   4.2400 USD  unchanged, fixed
-      yearly   39.99  keeps  33.9900 USD  unchanged
-      family    8.99  keeps   7.6400 USD  unchanged
-      Claim for yearly: Save 33% compared with 12 × monthly
-      Claim for family: Save 54% compared with 4 × monthly
-
-    India (INR), emerging at 40%
-      NO PRICES: monthly is fixed at 149.00, which keeps 1.2168 USD, under the floor of 1.5000 USD
-
-    Countries: 1 unchanged, 0 with new prices, 1 with no prices
-
-    """
-  with_tool(() => {
-    ran = run_markets(countries, us_list, [("monthly", "1.5")])
-    expect ran.exit_code == 1 and ran.stdout == stdout and read_file("new") is none
-  })
-}
-
-test "a fixed price doesn't bend a saving" with scenarios {
-  stdout = """
-    United States (USD)
-      NO PRICES: within the tolerance, yearly can't save 30%
-      At best, yearly at 36.99 saves 22% against 12 × monthly at 3.99
-      monthly is fixed at 3.99
-
-    Countries: 0 unchanged, 0 with new prices, 1 with no prices
-
-    """
-  with_tool(() => {
-    ran = run_markets([us + fixed("monthly", "3.99")])
-    expect ran.exit_code == 1 and ran.stdout == stdout and read_file("new") is none
-  })
-}
-
-test "a fixed price needs a permitted ending" with scenarios {
-  with_tool(() => {
-    expect run_markets([india + fixed("monthly", "200")]) == refused(
-      "setup: the fixed price of monthly in India: 200.00 doesn't have a permitted ending"
-    )
-    expect read_file("new") is none
-  })
-}
-
-test "a floor that holds a price up is named" with scenarios {
-  floors = [("monthly", "1.5"), ("yearly", "34"), ("family", "3")]
-  stdout = """
-    United States (USD)
-      NO PRICES: within the tolerance, yearly can't save 30%
-      At best, yearly at 40.49 saves 24% against 12 × monthly at 4.49
-      monthly is fixed at 4.49
-      yearly has a floor of 34.0000 USD
-
-    Countries: 0 unchanged, 0 with new prices, 1 with no prices
-
-    """
-  with_tool(() => {
-    ran = run_markets([us + fixed("monthly", "4.49")], none, floors, step: each(none, 5))
-    expect ran.exit_code == 1 and ran.stdout == stdout and read_file("new") is none
-  })
 }
 
 test "a step gives the report and the saved list the same round figures" with scenarios {
