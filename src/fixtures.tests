@@ -36,27 +36,6 @@ pub fn within_ten_percent(take plans: Plans) -> Policy {
   Policy { home: currency("USD"), plans, tolerance: Tolerance { below: 10, above: 10 } }
 }
 
-pub const setup_text = `
-  {
-    "home_currency": "USD",
-    "store_fee_percent": 15,
-    "tolerance": {"below_percent": 6, "above_percent": 10},
-    "plans": [
-      {"name": "monthly", "keep": 4.25},
-      {"name": "yearly", "keep": 34, "savings": [{"percent": 30, "times": 12, "versus": "monthly"}]}
-    ],
-    "endings": {"USD": [".99"], "JPY": ["00", "80"]},
-    "countries": [
-      {"name": "United States", "currency": "USD", "tax_percent": 8, "tax_in_price": false},
-      {"name": "Japan", "currency": "JPY", "tax_percent": 10, "store_fee_percent": 30}
-    ]
-  }
-  `
-
-pub fn with_step(setup: Str, step: Str) -> Text {
-  setup.replace(`"endings"`, `"claim_step_percent": ` + step + `, "endings"`)
-}
-
 // There are few of these, so that they often repeat.
 pub table OwnHeading | text: Str {
   missing            | ""

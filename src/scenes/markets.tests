@@ -1,12 +1,18 @@
 // Regions, floors and fixed prices.
 import server/scenarios { CommandResult, read_file, run_command }
-import ../main { Files, japan_rows, list_of, refused, us_rows, with_files }
+import ../main { Files, japan_rows, list_of, refused, with_files }
 import ../samples {
   SampleSetup, brazil, emerging, family, germany, india, japan, monthly, premium, switzerland, us,
   yearly,
 }
 
 with scenarios
+
+const us_rows = """
+  United States,monthly,USD,4.99
+  United States,yearly,USD,39.99
+  United States,family,USD,8.99
+  """
 
 test "a region's countries have its level and its tolerance" {
   setup = SampleSetup {
