@@ -148,6 +148,7 @@ test "a fixed price that won't do is refused, with its country and its plan" {
   (price, problem) = each(
     (`"30"`, "30.00 doesn't have a permitted ending"),
     (`"29.990"`, `"29.990" isn't a price in USD, which has 2 decimals`),
+    (`" 0 "`, `" 0 " isn't a price in USD, which has 2 decimals`),
     (`"0"`, `"0" isn't a price in USD, which has 2 decimals`),
     (`""`, `"" isn't a price in USD, which has 2 decimals`),
     ("29.99", "it must be text, in quotes"),

@@ -1,7 +1,7 @@
 // What --out saves, and what happens when it can't. replacing.tests has the files that it spares.
 import server/scenarios { CommandResult, check_all_or_nothing, read_file, run_command, write_file }
 import ../main { Files, first_list, first_report, first_run, update, with_files }
-import ../samples { two_countries }
+import ../samples { SampleCountry, SampleSetup, brazil, monthly, plan, two_countries }
 
 with scenarios
 
@@ -21,6 +21,38 @@ test "awkward names survive the round trip" {
   with_files(Files { setup }, () => {
     expect run_command("setup rates --out list").exit_code == 0
     expect run_command(update).stdout.contains("Countries: 2 unchanged")
+  })
+}
+
+test "a list with quotes and a formula's sign in its names is saved again unchanged" {
+  setup = SampleSetup {
+    plans: [monthly, plan("+Pro", "7.65").saving(50, 4, "monthly")],
+    countries: [SampleCountry { ..brazil, name: `Brazil, "South"` }],
+  }
+
+  first = """
+    Brazil, "South" (BRL)
+      monthly  26.90  keeps  4.1944 USD  new
+      +Pro     48.90  keeps  7.6256 USD  new
+      Claim for +Pro: Save 54% compared with 4 × monthly
+
+    Countries: 0 unchanged, 1 with new prices, 0 with no prices
+
+    """
+  second = """
+    Brazil, "South" (BRL)
+      monthly  26.90  keeps  4.0821 USD  unchanged
+      +Pro     48.90  keeps  7.4214 USD  unchanged
+      Claim for +Pro: Save 54% compared with 4 × monthly
+
+    Countries: 1 unchanged, 0 with new prices, 0 with no prices
+
+    """
+  with_files(Files { setup, rates: "BRL,5.45" }, () => {
+    expect run_command("setup rates --out list") == CommandResult { stdout: first }
+    saved = read_file("list")
+    write_file("rates", "currency,rate\nBRL,5.6\n")
+    expect run_command(update) == CommandResult { stdout: second } and read_file("list") == saved
   })
 }
 
