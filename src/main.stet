@@ -3,10 +3,12 @@ import cli
 import io
 import system
 import ./countries { Country }
+import ./current_list { Current }
 import ./input { Invalid }
 import ./policy { Policy }
-import ./price_list { Current }
+import ./price_list
 import ./rates
+import ./replacing
 import ./report
 import ./savings { ClaimStep }
 import ./setup
@@ -126,7 +128,7 @@ fn refuse_to_lose_contents(options: Options) {
     )
   }
 
-  loss = load(out, text => price_list.loss_if_replaced(text)) else return
+  loss = load(out, text => replacing.loss_if_replaced(text)) else return
   harm = match loss {
     :whole_file => "overwrite {out}, which isn't a price list"
     :column(name) => "drop column {name} from {out}"
@@ -198,8 +200,8 @@ fn run(options: Options) {
   claim before io.save(path, _, _) {
     if last io.stat(path) returned found and has_contents(found) {
       last io.read_text(path, _) returned text
-        and price_list.has_four_headings(text)
-        and price_list.has_no_own_text(text)
+        and replacing.has_four_headings(text)
+        and replacing.has_no_own_text(text)
     }
   }
 
