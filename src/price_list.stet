@@ -1,13 +1,12 @@
 // Writes the price list, which is a CSV file with a row for each plan in each country.
 import csv
+import ./columns { saved_headings }
 import ./countries { Country }
 import ./decision { Rung }
 import ./ladder { Plan }
 import ./policy { Policy }
 import ./savings { ClaimStep }
 import ./verdict { Verdict }
-
-pub const saved_headings: List<Text> = ["country", "plan", "currency", "price", "claims"]
 
 // Whether the text is CSV that has a row for each plan in each country, and after its heading no
 // other, with just what was decided for that plan.

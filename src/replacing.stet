@@ -1,7 +1,7 @@
 // Judges whether saving a price list over a file would lose anything of the developer's.
 import csv
+import ./columns { loose_name, required_headings, saved_headings }
 import ./input { Invalid }
-import ./price_list
 
 // Whether the text is CSV with the headings that make it a price list, in any order.
 pub spec fn has_four_headings(text: Str) -> Bool {
@@ -41,8 +41,7 @@ fn starts_as_list(text: Str) -> Bool {
 
   var table = csv.reader(text, ',')
   has_row = table.next() catch _ { return false }
-  has_row
-    and price_list.saved_headings[..4].all(name => table.row.any(heading => heading.trim() == name))
+  has_row and required_headings.all(name => table.row.any(heading => loose_name(heading) == name))
 }
 
 // Names the first column whose text a saved list would lack, by its heading or else its number.
@@ -53,7 +52,9 @@ fn first_own_column(text: Str) -> Text? {
   widest = try rows.max_by(row => row.size)
   for at in 0..widest.size {
     if is_saved(rows[0], at) { continue }
-    if rows[0].get(at) is some(heading) and not heading.is_blank() { return "\"{heading.trim()}\"" }
+    if rows[0].get(at) is some(heading) and not heading.is_blank() {
+      return "\"{loose_name(heading)}\""
+    }
 
     if rows.any(row => row.get(at) is some(cell) and not cell.is_blank()) { return "{at + 1}" }
   }
@@ -66,6 +67,6 @@ fn is_saved(headings: [Text], at: Size) -> Bool {
   claim result == is_one_of_the_five(headings, at)
 
   heading = headings.get(at) else return false
-  price_list.saved_headings.has(heading.trim())
-    and headings[..at].all(earlier => earlier.trim() != heading.trim())
+  name = loose_name(heading)
+  saved_headings.has(name) and headings[..at].all(earlier => loose_name(earlier) != name)
 }
