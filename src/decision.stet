@@ -1,43 +1,15 @@
 // Decides one country's prices, the savings that it can display, and the reasons for any change.
+import ./claims { Claim, ClaimStep }
 import ./constraints { Breach, meets_all }
 import ./countries { Country, Quote }
 import ./ladder { Plan, Plans, gives_savings }
 import ./money { Price }
 import ./policy { Policy }
 import ./proceeds { Proceeds, RightAnswers }
-import ./savings { ClaimStep, Saving, really_saves, round_figure }
+import ./savings { really_saves }
 import ./search { holds_what_it_can, is_nearest }
 
 pub type Status = added | unchanged | changed(from: Quote, reasons: List<Breach>)
-
-// A plan can be shown as saving up to `percent`, which is at least the advertised percentage.
-pub data Claim { percent: Int, advertised: Saving }
-
-// The percentage that buyers see.
-fn Claim.figure(self, step: ClaimStep) -> Int {
-  // It's a multiple or her own figure, and the next multiple would be too much.
-  claim if @percent >= step {
-    (result % step == 0 or result == @advertised.percent) and @percent < (result / step + 1) * step
-  }
-
-  claim if @advertised.percent <= @percent < step { result == @percent }
-
-  max(round_figure(@percent, step), @advertised.percent)
-}
-
-// How a claim has to read, in the report and in the price list.
-pub spec fn Claim.words(self, policy: Policy, step: ClaimStep) -> [u8] {
-  versus = policy.plans.get(@advertised.versus) else return []
-  figure = @figure(step)
-  "Save {figure}% compared with {@advertised.times} × {versus.name}".bytes
-}
-
-pub fn Claim.wording(self, policy: Policy, step: ClaimStep) -> Text {
-  claim result == @words(policy, step)
-
-  figure = @figure(step)
-  "Save {figure}% compared with {@advertised.times} × {policy.plans[@advertised.versus].name}"
-}
 
 // What's decided for one plan.
 pub data Rung { quote: Quote, claims: List<Claim>, status: Status }

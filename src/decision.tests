@@ -3,6 +3,7 @@ import ./ladder { Keep }
 import ./model
 import ./policy { Tolerance }
 import ./proceeds { Rate, TenPlaces, Terms }
+import ./savings { Saving }
 
 fn at_rate(rate: Rate, current: [Price?]) -> List<Rung> {
   decide(within_ten_percent(three_plans(5, 40, 9)), duty_free(rate), current)

@@ -2,6 +2,7 @@
 import cli
 import io
 import system
+import ./claims { ClaimStep }
 import ./countries { Country }
 import ./current_list { Current }
 import ./input { Invalid }
@@ -10,7 +11,6 @@ import ./price_list
 import ./rates
 import ./replacing
 import ./report
-import ./savings { ClaimStep }
 import ./setup
 import ./verdict { Verdict }
 

@@ -1,11 +1,11 @@
 // Writes the price list, which is a CSV file with a row for each plan in each country.
 import csv
+import ./claims { ClaimStep }
 import ./columns { saved_headings }
 import ./countries { Country }
 import ./decision { Rung }
 import ./ladder { Plan }
 import ./policy { Policy }
-import ./savings { ClaimStep }
 import ./verdict { Verdict }
 
 // Whether the text is CSV that has a row for each plan in each country, and after its heading no

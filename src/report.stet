@@ -2,6 +2,7 @@
 part report_spec
 
 import unicode
+import ./claims { ClaimStep }
 import ./constraints { Breach, Shortfall }
 import ./countries { Country, Quote }
 import ./decision { Rung, Status }
@@ -10,7 +11,6 @@ import ./money { Price }
 import ./policy { Policy }
 import ./proceeds { Kept }
 import ./regions { Region }
-import ./savings { ClaimStep }
 import ./search { Obstacle }
 import ./verdict { Verdict }
 

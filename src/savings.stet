@@ -4,10 +4,6 @@ import ./money { Price, max_price }
 pub type Times = Int where it >= 1
 pub type WholePercent = Int where 1 <= it <= 99
 
-// Claims show multiples of this percentage. It's kept out of the Policy, so that the code that
-// chooses prices and gives reasons can't see it.
-pub type ClaimStep = Int where 1 <= it <= 25
-
 // A plan has to cost at least `percent` less than `times` purchases of another plan, whose position
 // in the list of plans is `versus`.
 pub data Saving { percent: WholePercent, times: Times, versus: Size }
@@ -24,22 +20,6 @@ pub fn Saving.real_percent(self, price: Price, versus_price: Price) -> Int {
 
   full = i128(@times) * versus_price
   Int(((full - price) * 100).floor_div(full))
-}
-
-// Returns the figure to display for a saving of this whole percentage. A higher multiple of the
-// step may be nearer, but would promise more than the buyer saves.
-pub fn round_figure(percent: Int, step: ClaimStep) -> Int {
-  // No buyer is promised more than they save, or told to "Save 0%".
-  claim result <= percent
-  claim if percent > 0 { result > 0 }
-
-  claim if percent < step {
-    result == percent
-  } else {
-    result % step == 0 and percent < result + step
-  }
-
-  if percent < step { percent } else { percent / step * step }
 }
 
 // Returns the most that the plan can cost and still give the advertised saving.

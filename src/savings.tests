@@ -9,20 +9,6 @@ test "a plan that costs more has a negative saving" {
   expect yearly.real_percent(1200, 100) == 0 and yearly.real_percent(1201, 100) == -1
 }
 
-test "a round figure is the nearest multiple of the step, and the lower in a tie" {
-  expect round_figure(32, 5) == 30 and round_figure(56, 5) == 55 and round_figure(35, 10) == 30
-  expect round_figure(5, 5) == 5 and round_figure(33, 1) == 33
-}
-
-test "a round figure is never rounded up, even if that's nearer" {
-  expect round_figure(34, 5) == 30 and round_figure(99, 25) == 75
-}
-
-test "a saving that's under the step keeps its whole percent" {
-  percent = each(1..5)
-  expect round_figure(percent, 5) == percent
-}
-
 test "the ceiling is the last price that gives the saving" {
   expect yearly.ceiling(500) == 4200 and yearly.ceiling(499) == 4191
 }

@@ -1,6 +1,7 @@
 // Reads the setup file, which has the plans, the constraints and the countries.
 import json { Json }
 import scan
+import ./claims { ClaimStep }
 import ./countries { Country, have_own_names }
 import ./endings { Ending, has_ending, permits }
 import ./input { Invalid, padding }
@@ -9,7 +10,7 @@ import ./money { Currency, Price }
 import ./policy { PercentAbove, PercentBelow, Policy, Tolerance }
 import ./proceeds { Fee, Rate, Tax, Terms }
 import ./regions { Level, Region, is_raised_enough, raise_for_floors }
-import ./savings { ClaimStep, Saving, Times, WholePercent }
+import ./savings { Saving, Times, WholePercent }
 
 // A price list is matched to the setup by these names, and its cells are trimmed.
 type Name = Text where is_name(it), "must be one line of text, with no space at either end"

@@ -78,7 +78,7 @@ test "a country whose claims are rounded still counts as unchanged" {
   })
 }
 
-test "a saving that's midway between two round figures shows the lower" {
+test "with a step of 10, savings of 33% to 35% show as 30%" {
   setup = SampleSetup {
     regions: [premium],
     step: "10",
