@@ -17,7 +17,7 @@ pub data Rung { quote: Quote, claims: List<Claim>, status: Status }
 pub spec fn prices_of(rungs: [Rung]) -> [Price] { rungs.map(rung => rung.quote.price) }
 
 // Whether a plan shows each of its own savings and no other, as the largest whole percentage that's
-// true. At any step, what buyers see is true too, and no less than she advertises.
+// true. Whatever the step, no buyer is promised more than they save, or less than she advertises.
 spec fn shows_savings(plan: Plan, prices: [Price], price: Price, claims: [Claim]) -> Bool {
   claims.size == plan.savings.size and every index, saving in plan.savings {
     Claim { percent, advertised } = claims[index]
@@ -88,16 +88,6 @@ pub fn decide(policy: Policy, country: Country, current: [Price?]) -> List<Rung>
   claim if succeeds {
     every at, rung in result {
       rung.is_true(policy, country, prices_of(result), at, current[at])
-    }
-  }
-
-  // No buyer is promised more than they save, whatever the step.
-  claim if succeeds {
-    every rung in result {
-      every shown in rung.claims {
-        full = shown.advertised.times * result[shown.advertised.versus].quote.price
-        every step: ClaimStep { really_saves(shown.figure(step), rung.quote.price, full) }
-      }
     }
   }
 
