@@ -6,6 +6,7 @@ import ./claims { ClaimStep }
 import ./countries { Country }
 import ./current_list { Current }
 import ./input { Invalid }
+import ./outcome { Outcome }
 import ./policy { Policy }
 import ./price_list
 import ./rates
@@ -32,9 +33,9 @@ claim never uses io.save except [run]
 
 claim before io.save(_, text, _) {
   last read_inputs returned inputs
-    and last decide_all returned verdicts
-    and are_right(inputs, verdicts)
-    and price_list.lists(text, inputs.policy, inputs.step, inputs.countries, verdicts)
+    and last decide_all returned outcome
+    and is_right(inputs, outcome)
+    and price_list.lists(text, outcome)
 }
 
 const exit_unpriced: u8 = 1
@@ -90,19 +91,29 @@ fn read_inputs(options: Options) -> Inputs {
   Inputs { policy: given.policy, step: given.claim_step(), countries, current }
 }
 
-// Whether there's a right verdict for each country in turn, given its own current prices.
-spec fn are_right(inputs: Inputs, verdicts: [Verdict]) -> Bool {
-  Inputs { policy, countries, current, .. } = inputs
-  verdicts.size == countries.size and every at, country in countries {
-    verdicts[at].is_right(policy, country, current.prices_of(country, policy.plans))
-  }
+// Whether an outcome is for these inputs, and has a right verdict for each country in turn, given
+// its own current prices.
+spec fn is_right(inputs: Inputs, outcome: Outcome) -> Bool {
+  Inputs { policy, step, countries, current } = inputs
+  identical(outcome.policy, policy)
+    and outcome.step == step
+    and identical(outcome.countries, countries[..])
+    and every at, country in countries {
+      outcome.verdicts[at].is_right(policy, country, current.prices_of(country, policy.plans))
+    }
 }
 
-fn decide_all(inputs: Inputs) -> List<Verdict> {
-  claim are_right(inputs, result)
+fn decide_all(inputs: Inputs) -> Outcome {
+  claim is_right(inputs, result)
 
   Inputs { policy, countries, current, .. } = inputs
-  countries.map(country => Verdict.of(policy, country, current.prices_in(country, policy.plans)))
+  verdicts =
+    countries.map(country => Verdict.of(policy, country, current.prices_in(country, policy.plans)))
+  prove every at, country in countries {
+    verdicts[at].is_right(policy, country, current.prices_of(country, policy.plans))
+  }
+
+  Outcome(policy, inputs.step, countries, verdicts)
 }
 
 fn is_same_file(first: cli.File, second: cli.File) -> Bool {
@@ -137,26 +148,24 @@ fn refuse_to_lose_contents(options: Options) {
   fail bad_input("--out would {harm}: save under another name")
 }
 
-fn publish(policy: Policy, step: ClaimStep, countries: [Country], verdicts: [Verdict], out: Path?) {
-  proved require verdicts.size == countries.size
-
+fn publish(outcome: Outcome, out: Path?) {
   // The current list is never replaced by one that lacks a country, or before the reasons for its
   // changes, which a second run couldn't give, have been printed.
-  claim if verdicts.any(verdict => verdict is :unpriced(_)) { io.save never called }
+  claim if outcome.verdicts.any(verdict => verdict is :unpriced(_)) { io.save never called }
   claim before io.save(_, _, _) { io.write_stdout returned _ }
 
   // Nothing else keeps her from her list.
   claim fails
-    == (verdicts.any(verdict => verdict is :unpriced(_))
+    == (outcome.verdicts.any(verdict => verdict is :unpriced(_))
       or io.write_stdout failed _
       or io.save failed _)
 
-  io.write_stdout(report.write(policy, step, countries, verdicts)) catch e {
+  io.write_stdout(report.write(outcome)) catch e {
     fail Failure { exit_code: exit_output_lost, message: "the report is incomplete: {e}" }
   }
 
-  list = price_list.write(policy, step, countries, verdicts) else {
-    unpriced = verdicts.count(verdict => verdict is :unpriced(_))
+  list = price_list.write(outcome) else {
+    unpriced = outcome.verdicts.count(verdict => verdict is :unpriced(_))
     message =
       "{unpriced.with_noun("country", "countries")} can't be priced, so there's no price list"
     fail Failure { exit_code: exit_unpriced, message }
@@ -179,9 +188,9 @@ fn run(options: Options) {
   claim never uses Stdout except [io.write_stdout]
   claim before io.write_stdout(text) {
     last read_inputs returned inputs
-      and last decide_all returned verdicts
-      and are_right(inputs, verdicts)
-      and report.shows(text, inputs.policy, inputs.step, inputs.countries, verdicts)
+      and last decide_all returned outcome
+      and is_right(inputs, outcome)
+      and report.shows(text, outcome)
   }
 
   // Success means that the report was printed, and that the list was saved where she asked.
@@ -207,12 +216,12 @@ fn run(options: Options) {
 
   refuse_to_overwrite_inputs(options)
   inputs = read_inputs(options)
-  verdicts = decide_all(inputs)
+  outcome = decide_all(inputs)
 
   // This comes after the search, so that it sees a file that was saved in the meantime. It can't
   // come after the report, which may be going to the same place, as with --out /dev/stdout.
   refuse_to_lose_contents(options)
-  publish(inputs.policy, inputs.step, inputs.countries, verdicts, options.out?.path())
+  publish(outcome, options.out?.path())
 }
 
 fn main() -> u8 {

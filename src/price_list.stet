@@ -1,90 +1,69 @@
 // Writes the price list, which is a CSV file with a row for each plan in each country.
 import csv
-import ./claims { ClaimStep }
 import ./columns { saved_headings }
 import ./countries { Country }
 import ./decision { Rung }
 import ./ladder { Plan }
-import ./policy { Policy }
-import ./verdict { Verdict }
+import ./outcome { Outcome }
 
 // Whether the text is CSV that has a row for each plan in each country, and after its heading no
 // other, with just what was decided for that plan.
-pub spec fn lists(
-  text: [u8],
-  policy: Policy,
-  step: ClaimStep,
-  countries: [Country],
-  verdicts: [Verdict],
-) -> Bool {
+pub spec fn lists(text: [u8], outcome: Outcome) -> Bool {
   opaque
 
   any rows: List<List<Text>> {
-    csv.is_written_table(text, rows, ',', true)
-      and is_table_of(rows, policy, step, countries, verdicts)
+    csv.is_written_table(text, rows, ',', true) and is_table_of(rows, outcome, outcome.countries)
   }
 }
 
-spec fn is_table_of(
-  rows: [List<Text>],
-  policy: Policy,
-  step: ClaimStep,
-  countries: [Country],
-  verdicts: [Verdict],
-) -> Bool {
+// The countries may be just the first few of the outcome's.
+spec fn is_table_of(rows: [List<Text>], outcome: Outcome, countries: [Country]) -> Bool {
+  Outcome { policy, verdicts, .. } = outcome
   rows.size == 1 + countries.size * policy.plans.size
     and rows[0] == ["country", "plan", "currency", "price", "claims"]
     and every index, country in countries {
       verdicts.get(index) is some(:priced(rungs)) and every at, plan in policy.plans {
         rungs.get(at) is some(rung)
           and rows.get(1 + index * policy.plans.size + at) is some(row)
-          and is_row_of(row, policy, step, country, plan, rung)
+          and is_row_of(row, outcome, country, plan, rung)
       }
     }
 }
 
-spec fn is_row_of(
-  row: [Text],
-  policy: Policy,
-  step: ClaimStep,
-  country: Country,
-  plan: Plan,
-  rung: Rung,
-) -> Bool {
+spec fn is_row_of(row: [Text], outcome: Outcome, country: Country, plan: Plan, rung: Rung) -> Bool {
   opaque
 
   row.size == 5
     and row[..3] == [country.name, plan.name, country.currency.code]
     and row[3] == fixed_point_text(rung.quote.price, country.currency.decimals)
-    and row[4] == rung.claims.map(shown => shown.words(policy, step)).join("; ")
+    and row[4] == rung.claims.map(shown => shown.words(outcome.policy, outcome.step)).join("; ")
 }
 
 // Writes a price list that can be the next run's current one, unless a country has no prices.
-pub fn write(policy: Policy, step: ClaimStep, countries: [Country], verdicts: [Verdict]) -> Text? {
-  proved require verdicts.size == countries.size
+pub fn write(outcome: Outcome) -> Text? {
+  claim (result is none) == outcome.verdicts.any(verdict => verdict is :unpriced(_))
+  claim if result is some(text) { lists(text, outcome) }
 
-  claim (result is none) == verdicts.any(verdict => verdict is :unpriced(_))
-  claim if result is some(text) { lists(text, policy, step, countries, verdicts) }
-
+  Outcome { policy, countries, verdicts, .. } = outcome
   var rows: List<List<Text>> = [saved_headings]
   for index, country in countries {
-    invariant is_table_of(rows, policy, step, countries[..index], verdicts)
+    invariant is_table_of(rows, outcome, countries[..index])
 
     :priced(rungs) = verdicts[index] else return none
     rows += List.filled_by(
       policy.plans.size,
-      at => cells(policy, step, country, policy.plans[at], rungs[at]),
+      at => cells(outcome, country, policy.plans[at], rungs[at]),
     )
   }
 
   to_csv(rows)
 }
 
-fn cells(policy: Policy, step: ClaimStep, country: Country, plan: Plan, rung: Rung) -> List<Text> {
-  claim is_row_of(result, policy, step, country, plan, rung)
+fn cells(outcome: Outcome, country: Country, plan: Plan, rung: Rung) -> List<Text> {
+  claim is_row_of(result, outcome, country, plan, rung)
 
   price = country.currency.write(rung.quote.price)
-  claims = rung.claims.map(shown => shown.wording(policy, step)).join("; ")
+  claims = rung.claims.map(shown => shown.wording(outcome.policy, outcome.step)).join("; ")
   [country.name, plan.name, country.currency.code, price, claims]
 }
 

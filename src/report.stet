@@ -1,4 +1,4 @@
-// Words each country's outcome for the developer to read.
+// Words each country's verdict for the developer to read.
 part report_spec
 
 import unicode
@@ -8,17 +8,17 @@ import ./countries { Country, Quote }
 import ./decision { Rung, Status }
 import ./ladder { Plan }
 import ./money { Price }
+import ./outcome { Outcome }
 import ./policy { Policy }
 import ./proceeds { Kept }
 import ./regions { Region }
 import ./search { Obstacle }
 import ./verdict { Verdict }
 
-pub fn write(policy: Policy, step: ClaimStep, countries: [Country], verdicts: [Verdict]) -> Text {
-  proved require verdicts.size == countries.size
+pub fn write(outcome: Outcome) -> Text {
+  claim shows(result, outcome)
 
-  claim shows(result, policy, step, countries, verdicts)
-
+  Outcome { policy, step, countries, verdicts } = outcome
   sections = List.filled_by(
     countries.size,
     at => Section { policy, step, country: countries[at] }.write(verdicts[at]),

@@ -3,18 +3,11 @@ part of report
 
 // Whether the text is a section for each country in turn, with its own verdict, and then the
 // totals.
-pub spec fn shows(
-  text: [u8],
-  policy: Policy,
-  step: ClaimStep,
-  countries: [Country],
-  verdicts: [Verdict],
-) -> Bool {
+pub spec fn shows(text: [u8], outcome: Outcome) -> Bool {
   opaque
 
   any sections: List<Text> {
-    text == sections.join("") + summary_words(verdicts)
-      and are_sections(sections, policy, step, countries, verdicts)
+    text == sections.join("") + summary_words(outcome.verdicts) and are_sections(sections, outcome)
   }
 }
 
@@ -31,13 +24,8 @@ spec fn has_new_price(verdict: Verdict) -> Bool {
   verdict is :priced(rungs) and any rung in rungs { rung.status is :added | :changed(_, _) }
 }
 
-spec fn are_sections(
-  sections: [Text],
-  policy: Policy,
-  step: ClaimStep,
-  countries: [Country],
-  verdicts: [Verdict],
-) -> Bool {
+spec fn are_sections(sections: [Text], outcome: Outcome) -> Bool {
+  Outcome { policy, step, countries, verdicts } = outcome
   sections.size == countries.size and every at, country in countries {
     verdicts.get(at) is some(verdict)
       and Section { policy, step, country }.shows(sections[at], verdict)

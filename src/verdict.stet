@@ -1,5 +1,4 @@
-// What's decided for a country, whether or not it can be priced. The report and the price list are
-// both written from this.
+// What's decided for a country, whether or not it can be priced.
 import ./constraints { meets_all }
 import ./countries { Country }
 import ./decision { Rung, prices_of }
