@@ -99,9 +99,7 @@ fn Row.read_price(self, plans: [Plan], countries: [Country]) -> Price {
     fail @invalid("the price is in {@currency}, but the country uses {currency.code}")
   }
 
-  currency.read(@price) else fail @invalid(
-    "\"{@price}\" isn't a price in {currency.code}, which has {currency.decimals} decimals"
-  )
+  input.read_price(@price, currency) catch e { fail @invalid(e.message) }
 }
 
 fn Row.invalid(self, problem: Str) -> Invalid {

@@ -303,7 +303,7 @@ fn read_fixed(
       fail country.invalid_fixed(name, "the setup has no such plan")
     }
 
-    prices[name] = read_price(given, currency, endings) catch e {
+    prices[name] = read_fixed_price(given, currency, endings) catch e {
       fail country.invalid_fixed(name, e.message)
     }
   }
@@ -315,12 +315,9 @@ fn CountryEntry.invalid_fixed(self, plan: Str, problem: Str) -> Invalid {
   Invalid { message: "the fixed price of {plan} in {@name}: {problem}" }
 }
 
-fn read_price(given: json.RawJson, currency: Currency, endings: [Ending]) -> Price {
+fn read_fixed_price(given: json.RawJson, currency: Currency, endings: [Ending]) -> Price {
   text = given.decode<Text>() catch _ { fail Invalid { message: "it must be text, in quotes" } }
-  price = currency.read(text.trim_chars(padding)) else fail Invalid {
-    message: "\"{text}\" isn't a price in {currency.code}, which has {currency.decimals} decimals",
-  }
-
+  price = input.read_price(text.trim_chars(padding), currency, untrimmed: text)
   if not permits(endings, price) {
     fail Invalid { message: "{currency.write(price)} doesn't have a permitted ending" }
   }
