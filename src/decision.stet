@@ -1,4 +1,5 @@
 // Decides one country's prices, the savings that it can display, and the reasons for any change.
+import ./best { holds_what_it_can, is_nearest }
 import ./claims { Claim, ClaimStep }
 import ./constraints { Breach, meets_all }
 import ./countries { Country, Quote }
@@ -7,7 +8,7 @@ import ./money { Price }
 import ./policy { Policy }
 import ./proceeds { Proceeds, RightAnswers }
 import ./savings { really_saves }
-import ./search { holds_what_it_can, is_nearest }
+import ./search
 
 pub type Status = added | unchanged | changed(from: Quote, reasons: List<Breach>)
 
@@ -74,7 +75,7 @@ pub spec fn Rung.is_true(
     and @status.is_true(policy, country, chosen, at, current)
 }
 
-// Returns a rung for each plan, or fails with a search.Obstacle.
+// Returns a rung for each plan, or fails with an Obstacle.
 pub fn decide(policy: Policy, country: Country, current: [Price?]) -> List<Rung> {
   require current.size == policy.plans.size
 

@@ -8,11 +8,11 @@ import ./countries { Country, Quote }
 import ./decision { Rung, Status }
 import ./ladder { Plan }
 import ./money { Price }
+import ./obstacles { Obstacle }
 import ./outcome { Outcome }
 import ./policy { Policy }
 import ./proceeds { Kept }
 import ./regions { Region }
-import ./search { Obstacle }
 import ./verdict { Verdict }
 
 pub fn write(outcome: Outcome) -> Text {

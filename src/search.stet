@@ -1,101 +1,13 @@
 // Searches a country's candidate prices as a set. It starts with every plan's span of candidates,
 // and narrows the spans in order of what matters most, never so far that no ladder is left.
+import ./best { holds_what_it_can, is_nearest, is_rival, wins_in_turn }
 import ./constraints { meets_all }
-import ./countries { Country, Quote, all_prices }
-import ./endings { at_or_below, has_ending, midway }
-import ./ladder { Keep, Plan, Plans, Span, has_ladder, is_ladder, saves_against }
+import ./countries { Country, all_prices }
+import ./endings { has_ending, midway }
+import ./ladder { Plan, Plans, Span, has_ladder, is_ladder }
 import ./money { Percent, Price }
-import ./policy { Band, Policy, Tolerance, is_tolerable, is_within }
-import ./savings { Saving }
-
-// Why no ladder meets the constraints. `plan` is a position in the list of plans.
-pub data Obstacle { plan: Size, cause: Cause }
-
-pub type Cause =
-  // The band falls between two permitted prices, or beyond them all.
-  | no_candidate(neighbors: List<Quote>)
-  | fixed_under_floor(fixed: Quote, floor: Keep)
-  // Even the plan's lowest candidate saves too little against the other plan's highest. That may be
-  // held down by savings too, so `earlier` is the plans before this one, with just those savings.
-  | no_saving(saving: Saving, lowest: Price, versus_highest: Price, earlier: List<Plan>)
-
-// Whether a current price only goes if no prices that meet the constraints have it, together with
-// the earlier plans' that stay.
-pub spec fn holds_what_it_can(
-  policy: Policy,
-  country: Country,
-  current: [Price?],
-  chosen: [Price],
-) -> Bool {
-  every other: List<Price> {
-    if meets_all(policy, country, other) {
-      every at, price in other {
-        if current[at] == price and chosen[at] != price {
-          any earlier in 0..at {
-            current[earlier] == chosen[earlier] and other[earlier] != chosen[earlier]
-          }
-        }
-      }
-    }
-  }
-}
-
-// Whether other prices meet the constraints, keep the current prices that the chosen ones do, and
-// otherwise miss no target by more than `worst` millionths of it. A fixed price's miss doesn't
-// count.
-spec fn is_rival(
-  policy: Policy,
-  country: Country,
-  current: [Price?],
-  chosen: [Price],
-  other: [Price],
-  worst: Int,
-) -> Bool {
-  meets_all(policy, country, other) and every at, price in other {
-    if current[at] == chosen[at] {
-      price == chosen[at]
-    } else {
-      country.fixes(policy.plans[at])
-        or is_within(country.keeps(price), country.aim(policy.plans[at]), worst)
-    }
-  }
-}
-
-// Whether the chosen price at this position is nearer its target than the other, or as near and no
-// dearer. That only matters if the earlier plans' prices are the same.
-spec fn wins_in_turn(
-  plans: [Plan],
-  country: Country,
-  chosen: [Price],
-  other: [Price],
-  at: Int,
-) -> Bool {
-  (any earlier in 0..at { chosen[earlier] != other[earlier] })
-    or (country.miss(chosen[at], country.aim(plans[at])), chosen[at])
-      <= (country.miss(other[at], country.aim(plans[at])), other[at])
-}
-
-// Whether the new prices have the smallest worst miss that they can, given those that stay, and are
-// then the nearest for each plan in turn.
-pub spec fn is_nearest(
-  policy: Policy,
-  country: Country,
-  current: [Price?],
-  chosen: [Price],
-) -> Bool {
-  opaque
-
-  any worst: Int {
-    worst >= 0
-      and is_rival(policy, country, current, chosen, chosen, worst)
-      and every other: List<Price> {
-        (worst == 0 or not is_rival(policy, country, current, chosen, other, worst - 1))
-          and if is_rival(policy, country, current, chosen, other, worst) {
-            every at in 0..other.size { wins_in_turn(policy.plans, country, chosen, other, at) }
-          }
-      }
-  }
-}
+import ./obstacles { Obstacle, missed_saving, neighbors }
+import ./policy { Policy, Tolerance, is_tolerable, is_within }
 
 // Returns a price for each plan, or fails with an Obstacle. A plan that isn't on sale yet has no
 // current price.
@@ -225,29 +137,6 @@ fn candidate_span(policy: Policy, country: Country, at: Size) -> Span {
   band = country.band(policy, plan)
   country.candidates(all_prices, band)
     else fail Obstacle { plan: at, cause: :no_candidate(neighbors(country, band)) }
-}
-
-// Returns the permitted prices on either side of a band that holds none.
-fn neighbors(country: Country, band: Band) -> List<Quote> {
-  over = country.first_over(all_prices, band.most)
-  under =
-    at_or_below(country.endings, if over is some(price) { price - 1 } else { all_prices.high })
-  [under, over].filter_map(neighbor => country.quote(try neighbor))
-}
-
-fn missed_saving(plans: Plans, country: Country, spans: [Span]) -> Obstacle {
-  proved require spans.size == plans.size, not has_ladder(plans, country.endings, spans)
-  proved require every span in spans { country.allows(span, span.low) }
-
-  highest = ladder.highest(plans, country.endings, spans)
-  stuck = highest.size
-  lowest = spans[stuck].low
-  saving = plans[stuck].savings.first_where(one => one.ceiling(highest[one.versus]) < lowest)
-    else panic("only a saving can rule out a plan's lowest candidate")
-  Obstacle {
-    plan: stuck,
-    cause: :no_saving(saving, lowest, highest[saving.versus], plans[..stuck]),
-  }
 }
 
 // Whether each span is inside the one that it was, and they still leave a ladder.
@@ -497,11 +386,11 @@ fn lowest_possible(plans: Plans, country: Country, spans: [Span], at: Size, high
     if is_possible(plans, country, spans, at, price) { result <= price }
   }
 
-  var lowest = high, floor: Size = spans[at].low
-  while midway(country.endings, floor, lowest - 1) is some(price) {
-    decreases lowest - floor
+  var lowest = high, lower_bound: Size = spans[at].low
+  while midway(country.endings, lower_bound, lowest - 1) is some(price) {
+    decreases lowest - lower_bound
     invariant every lower: Price {
-      if is_possible(plans, country, spans, at, lower) { floor <= lower }
+      if is_possible(plans, country, spans, at, lower) { lower_bound <= lower }
     }
 
     prove every lower: Price {
@@ -512,7 +401,11 @@ fn lowest_possible(plans: Plans, country: Country, spans: [Span], at: Size, high
       possible_between(plans, country, spans, at, lower, price, high)
     }
 
-    if can_have(plans, country, spans, at, price) { lowest = price } else { floor = price + 1 }
+    if can_have(plans, country, spans, at, price) {
+      lowest = price
+    } else {
+      lower_bound = price + 1
+    }
   }
 
   lowest

@@ -1,3 +1,4 @@
+import ./countries { Quote }
 import ./fixtures { duty_free, fixing, three_plans, within_ten_percent }
 import ./model { Case }
 

@@ -1,10 +1,11 @@
 // What's decided for a country, whether or not it can be priced.
+import ./best { holds_what_it_can, is_nearest }
 import ./constraints { meets_all }
 import ./countries { Country }
 import ./decision { Rung, prices_of }
 import ./money { Price }
+import ./obstacles { Obstacle }
 import ./policy { Policy }
-import ./search { Obstacle, holds_what_it_can, is_nearest }
 
 pub type Verdict = priced(List<Rung>) | unpriced(Obstacle)
 
