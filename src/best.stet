@@ -2,8 +2,8 @@
 // README.md says. This is only for claims, and search.stet is proved to find them.
 import ./constraints { meets_all }
 import ./countries { Country }
-import ./ladder { Plan }
 import ./money { Price }
+import ./plans { Plan }
 import ./policy { Policy, is_within }
 
 // Whether a current price only goes if no prices that meet the constraints have it, together with

@@ -1,8 +1,9 @@
 // The developer's constraints on a ladder, and which of them a given ladder breaks.
 import ./countries { Country }
 import ./endings { has_ending, permits }
-import ./ladder { Keep, Plan, gives_savings }
+import ./ladder { gives_savings }
 import ./money { Price }
+import ./plans { Keep, Plan }
 import ./policy { Policy }
 import ./proceeds { Kept }
 import ./savings { Saving, really_saves }

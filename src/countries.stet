@@ -1,8 +1,9 @@
 // A country's candidate prices. They're found by bisection and never listed, since a short ending
 // in a weak currency can permit billions of them.
 import ./endings { Ending, at_or_below, has_ending, midway, permits }
-import ./ladder { Keep, Plan, Span }
+import ./ladder { Span }
 import ./money { Currency, Price, max_price }
+import ./plans { Keep, Plan }
 import ./policy { Band, Policy, Target, Tolerance, is_tolerable }
 import ./proceeds { Kept, Proceeds, Terms, amount_kept }
 import ./regions { Region, full_level, rounded_share, target_at }

@@ -3,8 +3,8 @@ import csv
 import ./columns
 import ./countries { Country, have_own_names }
 import ./input { Invalid }
-import ./ladder { Plan }
 import ./money { Price }
+import ./plans { Plan }
 
 data Row { country: Text, plan: Text, currency: Text, price: Text }
 Row is csv.Csv

@@ -3,8 +3,9 @@ import ./best { holds_what_it_can, is_nearest }
 import ./claims { Claim, ClaimStep }
 import ./constraints { Breach, meets_all }
 import ./countries { Country, Quote }
-import ./ladder { Plan, Plans, gives_savings }
+import ./ladder { gives_savings }
 import ./money { Price }
+import ./plans { Plan, Plans }
 import ./policy { Policy }
 import ./proceeds { Proceeds, RightAnswers }
 import ./savings { really_saves }

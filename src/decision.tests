@@ -1,6 +1,6 @@
 import ./fixtures { duty_free, three_plans, within_ten_percent }
-import ./ladder { Keep }
 import ./model
+import ./plans { Keep }
 import ./policy { Tolerance }
 import ./proceeds { Rate, TenPlaces, Terms }
 import ./savings { Saving }

@@ -2,8 +2,8 @@
 import csv
 import ./countries { Country }
 import ./endings { Ending }
-import ./ladder { Keep, Plan, Plans }
 import ./money { Currency, Price }
+import ./plans { Keep, Plan, Plans }
 import ./policy { Policy, Tolerance }
 import ./proceeds { Rate, Terms }
 import ./savings { Saving }

@@ -2,34 +2,8 @@
 // endings and every advertised saving, given the span of prices that each plan may have.
 import ./endings { Ending, at_or_below, has_ending }
 import ./money { Price }
-import ./proceeds { Kept }
+import ./plans { Plan, Plans }
 import ./savings { Saving, really_saves }
-
-pub type Amount = Decimal(4)
-
-// An amount that the developer asks to keep of a sale, in her home currency.
-pub type Keep = Amount where it > 0
-
-// `floor` is the least that she'll keep of a sale anywhere.
-pub data Plan { name: Text, keep: Keep, floor: Keep? = none, savings: List<Saving> = [] }
-
-pub spec fn Plan.clears_floor(self, kept: Int) -> Bool {
-  if @floor is some(floor) { kept >= floor.units } else { true }
-}
-
-// Returns the plan's floor, if this amount is under it.
-pub fn Plan.missed_floor(self, kept: Kept) -> Keep? {
-  claim result == if @clears_floor(kept) { none } else { @floor }
-
-  floor = try @floor
-  if kept < floor.units { floor } else { none }
-}
-
-// A plan is only compared with earlier ones, so that one pass over the list can price them all.
-pub type Plans = List<Plan>
-  where every at, plan in it {
-    every saving in plan.savings { saving.versus < at }
-  }
 
 pub data Span { low: Price, high: Price }
 

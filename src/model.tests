@@ -3,8 +3,8 @@
 import random
 import ./countries { Country, Quote }
 import ./fixtures { currency, endings_in }
-import ./ladder { Amount, Plan }
 import ./money { Percent, Price, max_price }
+import ./plans { Amount, Plan }
 import ./policy { Policy, Tolerance }
 import ./proceeds { Proceeds, TenPlaces, Terms }
 import ./regions { Region, raise_for_floors }

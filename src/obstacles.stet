@@ -1,8 +1,9 @@
 // Why a country has no prices, with the figures that the report gives for it.
 import ./countries { Country, Quote, all_prices }
 import ./endings { at_or_below }
-import ./ladder { Keep, Plan, Plans, Span, has_ladder }
+import ./ladder { Span, has_ladder }
 import ./money { Price }
+import ./plans { Keep, Plan, Plans }
 import ./policy { Band }
 import ./savings { Saving }
 

@@ -1,6 +1,6 @@
 // What the developer asks of her prices in every country.
-import ./ladder { Plans }
 import ./money { Currency, Percent }
+import ./plans { Plans }
 import ./proceeds { Kept }
 
 pub data Policy { home: Currency, plans: Plans, tolerance: Tolerance }

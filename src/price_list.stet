@@ -3,8 +3,8 @@ import csv
 import ./columns { saved_headings }
 import ./countries { Country }
 import ./decision { Rung }
-import ./ladder { Plan }
 import ./outcome { Outcome }
+import ./plans { Plan }
 
 // Whether the text is CSV that has a row for each plan in each country, and after its heading no
 // other, with just what was decided for that plan.

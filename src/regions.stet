@@ -1,5 +1,5 @@
 // A region scales every plan's target in its countries, and may give them their own tolerance.
-import ./ladder { Keep, Plan }
+import ./plans { Keep, Plan }
 import ./policy { Target, Tolerance }
 
 // A percentage of each plan's `keep`.

@@ -1,4 +1,4 @@
-import ./ladder { Amount }
+import ./plans { Amount }
 
 test target_at {
   4.25, 40    => 1_7000

@@ -6,10 +6,10 @@ import ./claims { ClaimStep }
 import ./constraints { Breach, Shortfall }
 import ./countries { Country, Quote }
 import ./decision { Rung, Status }
-import ./ladder { Plan }
 import ./money { Price }
 import ./obstacles { Obstacle }
 import ./outcome { Outcome }
+import ./plans { Plan }
 import ./policy { Policy }
 import ./proceeds { Kept }
 import ./regions { Region }

@@ -1,6 +1,6 @@
 import ./fixtures { duty_free, fixing, three_plans, within_ten_percent }
-import ./ladder { Keep, Plans }
 import ./model { Case }
+import ./plans { Keep, Plans }
 import ./policy { Tolerance }
 import ./savings { Saving }
 

@@ -4,9 +4,10 @@ import ./best { holds_what_it_can, is_nearest, is_rival, wins_in_turn }
 import ./constraints { meets_all }
 import ./countries { Country, all_prices }
 import ./endings { has_ending, midway }
-import ./ladder { Plan, Plans, Span, has_ladder, is_ladder }
+import ./ladder { Span, has_ladder, is_ladder }
 import ./money { Percent, Price }
 import ./obstacles { Obstacle, missed_saving, neighbors }
+import ./plans { Plan, Plans }
 import ./policy { Policy, Tolerance, is_tolerable, is_within }
 
 // Returns a price for each plan, or fails with an Obstacle. A plan that isn't on sale yet has no

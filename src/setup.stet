@@ -8,8 +8,8 @@ import ./claims { ClaimStep }
 import ./countries { Country, have_own_names }
 import ./endings { Ending, has_ending, permits }
 import ./input { Invalid, padding }
-import ./ladder { Keep, Plan, Plans }
 import ./money { Currency, Price }
+import ./plans { Keep, Plan, Plans }
 import ./policy { PercentAbove, PercentBelow, Policy, Tolerance }
 import ./proceeds { Fee, Rate, Tax, Terms }
 import ./regions { Level, Region, is_raised_enough, raise_for_floors }
