@@ -9,6 +9,8 @@ pub type Price = Int where 1 <= it <= max_price
 
 pub type Percent = Decimal(4)
 
+pub const hundred_percent = 100_0000  // in a Percent's units
+
 pub type Decimals = Int where 0 <= it <= 4
 
 pub type Currency { pub readonly code: Text, pub readonly decimals: Decimals }

@@ -1,5 +1,5 @@
 // What the developer asks of her prices in every country.
-import ./money { Currency, Percent }
+import ./money { Currency, Percent, hundred_percent }
 import ./plans { Plans }
 import ./proceeds { Kept }
 
@@ -17,8 +17,6 @@ pub data Tolerance { below: PercentBelow, above: PercentAbove }
 
 // The least and the most that a sale may keep.
 pub data Band { least: Kept, most: Kept }
-
-const hundred_percent = 100_0000  // in a Percent's units
 
 pub spec fn is_tolerable(kept: Int, target: Int, tolerance: Tolerance) -> Bool {
   (target - kept) * hundred_percent <= target * tolerance.below.units

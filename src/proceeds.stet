@@ -1,5 +1,5 @@
 // What the developer keeps of a sale. proceeds.py calculates it with Python's decimal module.
-import ./money { Decimals, Percent, Price, max_price }
+import ./money { Decimals, Percent, Price, hundred_percent, max_price }
 
 pub type Tax = Percent where it >= 0
 pub type Fee = Percent where 0 <= it < 100
@@ -29,8 +29,6 @@ pub RightAnswers is Proceeds {
     right_answer(price, decimals, terms)
   }
 }
-
-const hundred_percent = 100_0000  // in a Percent's units
 
 // What a claim means by the amount that a price keeps.
 pub spec fn amount_kept(price: Price, decimals: Decimals, terms: Terms) -> Int {
