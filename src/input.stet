@@ -10,6 +10,8 @@ pub const padding = ascii_set(" \t")
 
 // Reads a current price or a fixed one. If the caller has trimmed it, a refusal quotes `untrimmed`.
 pub fn read_price(text: Str, currency: Currency, untrimmed: Str? = none) -> Price {
+  claim if succeeds { currency.spells(text, result) }
+
   given = untrimmed else text
   currency.read(text) else fail Invalid {
     message: "\"{given}\" isn't a price in {currency.code}, which has {currency.decimals} decimals",
