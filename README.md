@@ -1,21 +1,26 @@
 # Regional Price Ladders
-Chooses natural-looking local prices for an app's plans. It preserves the savings that you advertise
-between them, and leaves your prices alone through small swings in exchange rates.
+This command is for a developer who sells an app's plans, such as monthly, yearly and family, in many
+countries. You tell it what you'd like to keep of each sale, and give it your taxes, store fees and
+exchange rates. It chooses natural-looking local prices that preserve the savings that you advertise
+between plans, and it leaves your prices alone through small swings in the rates.
 
 ## Running it
-Building needs Python 3.11 or later and a C compiler. The program needs the folder main.foreign,
-which is built beside it.
+Building needs Stet, Python 3.11 or later and a C compiler. The program needs the folder main.foreign,
+which is built beside it. Run these from the project's top folder:
 
     stet build
+    rm -f tmp/prices.csv
     tmp/main example/setup.json example/rates.csv --out tmp/prices.csv
 
-That prices three plans in thirty currencies, and saves the price list. The example's rates, taxes
-and fees are only illustrations. When the rates move, give it the list that's on sale:
+That prices three plans in thirty currencies, prints a report, and saves the price list. The example's
+rates, taxes and fees are only illustrations. When the rates move, give it the list that's on sale. Here
+the yen falls from 150 to 160 to the dollar:
 
     sed 's/JPY,150/JPY,160/' example/rates.csv > tmp/rates.csv
     tmp/main example/setup.json tmp/rates.csv --current tmp/prices.csv
 
-It prints each country's prices, the savings that it can display, and the reasons for any changes:
+The report gives each country's prices and what you'd keep of them. Under those come its *claims*, which
+are the savings that you can display there, and the reasons for any changes. This is Japan's part:
 
     Japan (JPY)
       monthly   880  keeps   4.2500 USD  was 800
@@ -25,12 +30,16 @@ It prints each country's prices, the savings that it can display, and the reason
       Claim for family: Save 57% compared with 4 × monthly
       Why monthly changed: 800 keeps 3.8625 USD, under the minimum of 3.9100 USD
 
-Nothing is saved without `--out`, which may name the current list. So that your files aren't lost,
-one that has anything in it is only replaced, by whatever path or link, if all of these hold:
+Nothing is saved without `--out`, which replaces its file whole or not at all. It may name the current
+list, but not the setup or the rates, and neither option may be given twice. So that your files aren't
+lost, one that has anything in it is only replaced, by whatever path or link, if all of these hold:
 - You gave `--current`. To start afresh, delete the file.
 - It's a price list, which is CSV with the headings `country`, `plan`, `currency` and `price` in any
   order. Its rows needn't match your setup, so an old draft will do.
 - It has no text outside the price list's five columns. If it has, save under another name.
+
+The file is looked at once, before it's saved. So don't edit it during a run, or send the report to it,
+as in `--out x > x`, since the list may then overwrite your edit or the report without warning.
 
 | Exit code | Meaning |
 |-|-|
@@ -57,7 +66,7 @@ one that has anything in it is only replaced, by whatever path or link, if all o
 | `fixed` | `{"monthly": "199"}` sets that plan's price in the country. It's text, written as in the price list, with a permitted ending. |
 
 **A step** gives you fewer banners to make. At 5, the first example's thirteen percentages become four.
-Each claim shows the nearest multiple that isn't more than the real saving, so 32% and 34% both read
+Each claim shows the real saving rounded down to a multiple of the step, so 32% and 34% both read
 `Save 30%`. If that multiple is under the saving that you advertise, your own figure takes its place, so
 with 32% advertised they both read `Save 32%`. A saving that's under the step keeps its whole percent, so
 4% stays 4%. The step changes no price, and no percentage in `Why … changed` or after NO PRICES.
@@ -75,6 +84,8 @@ such as `price` or `rate`, is refused.
 [example/markets.json](example/markets.json) uses regions, floors and fixed prices:
 
     tmp/main example/markets.json example/rates.csv
+
+This is India's part of its report:
 
     India (INR), emerging at 55% (raised from 40%)
       monthly   299.00  keeps   2.4419 USD  new
@@ -123,84 +134,85 @@ the next small swing needn't move it again. But it only goes as far as the savin
 prices that stay, and that can leave it near the edge.
 
 ## Limits
+**Some slips are believed,** and become prices without any warning.
+- A rate that's upside down or cut short is believed, and so is a tax of 0.19 that was meant as 19.
 - A row that's lost from the current list can't be told from a new plan, and gets a price marked "new".
-- Savings compare listed prices, without tax added at checkout. So 45.00 against 12 × 5.00 claims 25%,
-  though it's 24.97% once 8.25% is added to each and rounded.
 - A fixed price on a plan with no floor has no lower bound, so `"0.99"` typed for `"9.99"` is listed if
   the savings allow it.
-- A region's level rises for a plan's floor even in a country where that plan's price is fixed.
-- Only savings put plans in order, so a family plan can cost less than a monthly one.
 - A currency code that isn't known gets two decimals, so YEN in place of JPY can give a price of 749.99.
 - Leading zeros in an ending set no minimum price, so `"080"` permits 80 yen as well as 1080.
+
+**Some prices and claims may surprise you.**
+- A claim can fall while its plan's row says "unchanged", as yearly's does when monthly gets cheaper.
+  So check your banners after any change.
+- A narrow tolerance can let a price swing back and forth as the rate moves.
+- Savings compare listed prices, without tax added at checkout. So 45.00 against 12 × 5.00 claims 25%,
+  though it's 24.97% once 8.25% is added to each and rounded.
+- A region's level rises for a plan's floor even in a country where that plan's price is fixed.
+- Only savings put plans in order, so a family plan can cost less than a monthly one.
+
+**The files need some care.**
+- A rate that's written as `1.5E+02`, or is above about 922 million, is refused with a message about
+  decimal places.
+- Saving to one hard link leaves the others with the old list.
 - The list is UTF-8 with no byte-order mark. Tell Excel so when you import it, or it may garble "×".
 - The `claims` column is written afresh at each save, so keep your own notes out of it.
 
-## What's proved, checked and tested
-**Proved** of each country's prices, for every input:
-- Every price has a permitted ending, and keeps at least its plan's floor, whether it's new, unchanged
-  or fixed.
-- A fixed price is listed exactly, or its country has no prices. What you keep of every other price is
-  within its own country's tolerance of its own country's target.
-- A region's level rises just as far as the floors need, and never past 100. Its targets are that
-  percentage of each `keep`, rounded up.
-- A plan shows each of its own savings and no other. The real saving between the listed prices is at
-  least the one that you advertise.
-- A claim is at least the saving that you advertise, and never more than the real one, whatever the step.
-- A claim is the real saving rounded down to a multiple of your step, or the advertised saving if that's
-  more. If you have no step or the saving is under it, it's rounded down to a whole percent.
-- Current prices that meet your constraints are all kept. A price only changes if your constraints
-  can't be met while keeping both it and the earlier plans' unchanged prices.
-- Given the prices that stay, the new ones have the smallest worst miss, and are then the nearest for
-  each plan in turn, as "How prices are chosen" says.
-- Every change has a reason. Each reason, with its figures, is true of the old price beside the other
-  plans' new ones. Where a fixed price replaces it, that's the only reason.
-- A country is left without prices only if no set of prices meets your constraints. So long as Python
-  answers rightly, deciding them never crashes or runs forever.
+## What's proved and what's only tested
+Stet's prover has shown that these hold for every input:
+- **Your setup is followed.** No plan, saving or country is left out, and no two plans or countries share
+  a name. Each plan has its own floor, and each country has its own fixed prices and its region's level
+  and tolerance. A region's targets are its percentage of each `keep`, and its level rises just as far as
+  the floors need, but never past 100. The current prices are just those in your file's rows.
+- **The prices meet your constraints.** Each has a permitted ending, keeps at least its floor, and is the
+  one that you fixed or else is within the tolerance, and together they give every saving. A country is
+  left without prices only if no set of prices can do that.
+- **They are the best prices that do,** by the three steps in "How prices are chosen". So current prices
+  that meet your constraints all stay.
+- **Every claim is true.** A plan shows each of its own savings and no other. The figure is at least the
+  one that you advertise, is never more than the real saving, and is rounded down as "A step" says, or
+  to a whole percent if you have none.
+- **Every change has a true reason.** Each reason, with its figures, holds of the old price beside the
+  other plans' new ones. Where a fixed price replaces it, that's the only reason.
+- **The report and the list say what was decided.** The report gives each country's region and level,
+  and then its prices, amounts kept, claims and reasons, or else NO PRICES. It marks just the fixed prices
+  as fixed, and its last line counts the countries rightly. The list has one row for each plan in each
+  country, with the same prices and claims. A price has exactly its currency's number of decimals, and
+  reads back as the same price. That's as this program reads the list: a name that looks like a
+  spreadsheet's formula gets an apostrophe in the file, so `+Pro` is saved as `'+Pro`.
+- **Only the list is saved.** It goes where `--out` says, after the report is printed, and only if every
+  country has prices. A file that has anything in it when it's looked at is only replaced on the three
+  conditions in "Running it".
 
-**Proved** of what's read, printed and saved:
-- No plan, saving or country in your setup is left out, and no two plans or countries share a name.
-- Each plan has the floor that you gave it. Each country has the region that it names, with that
-  region's level and tolerance, and just the fixed prices that you gave it.
-- The current prices are just those in the rows of your file, each for its own country and plan.
-- The report has a section for each country, headed with any region and level. It has the claims and
-  reasons that were decided for each plan, or else NO PRICES.
-- Each section's table is made from the right prices and amounts kept, with just the fixed prices marked
-  as fixed. Turning those into the table's lines is only tested.
-- The report's last line counts each country once, and as unchanged only if all of its prices are.
-- A saved list has one row for each plan in each country, and no others, with the same prices and
-  claims as the report. That's as this program reads it back: in the file, a name that looks like a
-  spreadsheet's formula gets an apostrophe, so `+Pro` is saved as `'+Pro`.
-- A price is written with exactly its currency's number of decimals, and that text reads back as the
-  same price.
-- The list is the only file that's saved. It goes where `--out` says, after the report is printed, and
-  only if every country has prices.
-- Without `--current`, the list isn't saved over a file that has anything in it.
-- With `--current`, such a file is only saved over if it's a price list with no text outside the five
-  columns.
+Nothing can be proved about Python, so each of its answers is **checked on every run** against the same
+calculation in whole numbers. If they differed, the program would stop before it printed or saved any
+price. So long as Python answers rightly, it's proved that deciding prices never crashes or runs forever.
 
-Those last two rules go by one look at the file before it's saved. So don't edit it during a run, or
-send the report to it, since either may be overwritten without warning.
-
-**Checked on every run:** nothing can be proved about Python, so each of its answers has to equal the
-same calculation in whole numbers. If one didn't, the program would stop before it printed or saved
-any price.
-
-**Only tested,** which is where those proofs stop:
-- Parsing the command line, the JSON and the CSV. The proofs start from the parsed fields and rows.
-- Taking the home currency, rates, taxes, fees, step and the setup's own tolerance from your files.
-- Which prices an ending's text permits, and how many decimals each currency has.
-- The explanation after NO PRICES, with its lines for fixed prices and floors. The savings that it
-  blames are checked by trying every combination.
-- That runs with and without a step differ only in their claims. The code that decides a country's
-  prices and reasons isn't given the step.
-- That unused endings and columns of your own change no price or claim, and that a repeat of an option,
-  or of a heading that's read, is refused.
-- That `--out` can't name the setup or the rates.
-- That `--out` may name an empty file, a draft, or a list whose extra columns have no heading or text.
-- That a good setup isn't refused, and that a step that's out of range, or a floor that's more than its
-  `keep`, is.
-- Error messages and exit codes, and that a crash leaves the old list or the new one.
+The rest is **only tested:**
+- **The proofs start from parsed fields and rows.** Tests cover parsing the command line, the JSON and
+  the CSV, and taking the home currency, rates, taxes, fees, step and the setup's own tolerance from
+  them. They also cover which prices an ending's text permits, and each currency's decimals.
+- **Tests show what's accepted and what's refused,** with its message and exit code. That includes good
+  setups, values that are out of range, repeated options and headings, and an `--out` that names an
+  empty file, a draft, the setup or the rates.
+- **Tests show that some things have no effect.** Unused rates and endings, and columns of your own,
+  change no price or claim. A step changes only claims, and the code that chooses prices isn't given it.
+- **Two parts of the report aren't proved.** They are the layout of each table's lines, and the
+  explanation after NO PRICES. The savings that it blames are checked by trying every combination.
+- **A crash leaves the old list or the new one,** in tests that fail at each step of saving.
 
 The search is also compared with trying every combination, for up to six plans, or four with regions,
 floors and fixed prices. test/drift.py audits the built program's reports and lists for both examples,
 with and without a step, through a year of drifting rates.
+
+## Changing the program
+A change has to pass `stet prove --thorough`, and then `stet test --thorough --scripts`. NOTES.md has the
+rules that it must keep. Start reading at `run` in src/main.stet, which goes through these steps:
+1. setup.stet, rates.stet and current_list.stet read your files.
+2. decision.stet decides each country. It calls search.stet, which finds the prices that best.stet
+   defines, or else one of the obstacles in obstacles.stet.
+3. replacing.stet judges whether the file that `--out` names may be replaced.
+4. report.stet and price_list.stet write the outcome, and claims.stet gives both their figures.
+
+Each module's tests are beside it. Those that run the whole command are in src/main.tests and, by
+subject, in src/scenes/. They all make their setups with src/samples.tests.
