@@ -39,7 +39,7 @@ test "a heading with a no-break space or a line break isn't a repeat, and is her
   })
 }
 
-test "a line break or a form feed around a heading is ignored in a draft, but not in the current list" {
+test "a line break or a form feed around a heading is only ignored in a file that's replaced" {
   heading = each("\"price\n\"", "\"\rprice\"", "price\u{c}")
   with_files(japan_on_sale, () => {
     write_file("draft", "country,plan,currency,{heading}\n")

@@ -83,7 +83,25 @@ test "with --current, her notes aren't taken for a draft" {
   })
 }
 
-test "with --current, a file of any other kind is only saved over if it's empty" (
+// Drawn contents can be a price list, since they lean toward the texts in this project.
+fn is_draft(contents: [u8]) -> Bool {
+  text = contents.utf8() else return false
+  rows = csv.rows(text, ',') catch _ { return false }
+  headings = rows.first() else return false
+  needed = ["country", "plan", "currency", "price"].map(
+    name => headings.find_where(heading => heading.trim() == name)
+  )
+  saved = needed + [headings.find_where(heading => heading.trim() == "claims")]
+  for row in rows {
+    for at, cell in row {
+      if not cell.is_blank() and not saved.has(at) { return false }
+    }
+  }
+
+  not needed.has(none)
+}
+
+test "with --current, a file is only saved over if it's empty or a draft" (
   contents: List<u8>,
   route: Route,
 ) {
@@ -92,13 +110,22 @@ test "with --current, a file of any other kind is only saved over if it's empty"
     write_file("list", contents)
     out = route.make()
     ran = run_command("setup rates --current current --out {out.display()}")
-    if contents.is_empty() {
+    if contents.is_empty() or is_draft(contents) {
       expect ran == CommandResult { stdout: japan_report }
         and read_through(out) == japan_saved.bytes
     } else {
       expect ran is CommandResult { exit_code: 2, stdout: "", .. }
       expect ran.stderr.contains(out.display()) and read_through(out) == contents
     }
+  })
+}
+
+test "a draft can be just the four headings, with no line break" {
+  with_files(japan_on_sale, () => {
+    write_file("draft", "country,plan,currency,price")
+    expect run_command("setup rates --current list --out draft")
+      == CommandResult { stdout: japan_report }
+    expect read_file("draft") == japan_saved
   })
 }
 
